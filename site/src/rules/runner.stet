@@ -1,0 +1,74 @@
+// The child who is covering for the others. Holding runs behind the benches, and letting go pops up
+// in the nearest gap.
+import ./row { Gap, Row }
+import ./units { Side, grains_per_column }
+
+// Speeds are in grains a tick. A shuffle along the bench is close to the camera's own speed, which
+// is why leaving too soon drags a face out so far.
+pub const top_speed = 170
+const shuffle_speed = 58
+const settling_speed = 25
+const acceleration = 6
+
+// How far up the child is, from crouching on the ground at 0 to standing on the bench.
+pub const full_lift = 100
+pub type Lift = Int where 0 <= it <= full_lift
+
+// From this lift up, the whole face clears the heads of the row in front.
+const face_lift = 50
+
+// The neighbors leave no room to rise further than this from the middle of a gap, in grains.
+const elbow_room = 4800
+
+pub data Runner { x: Int, speed: Int = 0, lift: Lift = full_lift }
+
+pub fn Runner.standing_in(gap: Gap) -> Runner { Runner { x: gap.center * grains_per_column } }
+
+// A runner who is up shows a face to the camera, and is one more pupil to a teacher.
+pub fn Runner.is_up(self) -> Bool { @lift >= face_lift }
+
+pub fn Runner.is_in(self, gap: Gap) -> Bool { @is_up() and gap.distance(@x) < elbow_room }
+
+// The runner one tick later, with the control held toward one side.
+pub fn Runner.after_running(self, row: Row, side: Side) -> Runner {
+  claim 0 <= result.x <= row.width * grains_per_column
+  claim if 0 <= @x <= row.width * grains_per_column { (result.x - @x).abs() <= top_speed }
+  claim result.lift < @lift or result.lift == 0
+  claim if result.is_up() {
+    any gap in row.gaps { holds_face(gap, result) }
+  }
+
+  limit = if @is_up() { shuffle_speed } else { top_speed }
+  speed = (@speed + side.sign * acceleration).clamp(-limit, limit)
+  x = (@x + speed).clamp(0, row.width * grains_per_column)
+  lift = min(max(@lift - 1, 0), headroom(row.nearest_gap(x).distance(x)))
+  Runner { x, speed: x - @x, lift }
+}
+
+// The runner one tick later, with nothing held.
+pub fn Runner.after_letting_go(self, row: Row) -> Runner {
+  spec nearest = row.nearest_gap(@x)
+  claim (result.x - @x).abs() <= top_speed
+  claim nearest.distance(result.x) <= max(nearest.distance(@x) - settling_speed, 0)
+  claim if nearest.distance(@x) == 0 { result.lift > @lift or result.lift == full_lift }
+  claim if result.is_up() { holds_face(nearest, result) }
+
+  gap = row.nearest_gap(@x)
+  distance = gap.distance(@x)
+  stride = min(distance, (distance / 28).clamp(settling_speed, top_speed))
+  speed = if gap.center * grains_per_column < @x { -stride } else { stride }
+  Runner { x: @x + speed, speed, lift: min(@lift + 3, headroom(distance - stride)) }
+}
+
+// A runner who has been caught stays on the spot, and sinks out of the picture.
+pub fn Runner.after_freezing(self) -> Runner { Runner { x: @x, lift: max(@lift - 2, 0) } }
+
+// The highest that a child can be at this distance from the middle of a gap.
+fn headroom(distance: Int) -> Lift { ((elbow_room - distance) / 32).clamp(0, full_lift) }
+
+// The face is inside the gap from cheek to cheek, so no neighbor hides any of it.
+spec fn holds_face(gap: Gap, runner: Runner) -> Bool {
+  half = units.face_width * grains_per_column / 2
+  gap.from() * grains_per_column <= runner.x - half
+    and runner.x + half <= gap.to() * grains_per_column
+}

@@ -1,0 +1,41 @@
+// The long strip of film. Each column holds the one instant at which it was exposed.
+import ./runner { Runner }
+
+// With the class, this is all that's needed to draw the scene. Everyone but the runner moves by the
+// clock.
+pub data Instant { tick: Size, runner: Runner, is_caught: Bool = false }
+
+// Other files can't write `columns`, so `expose` is the only way to change a film.
+pub type Film { pub readonly columns: List<Instant?> }
+
+pub fn Film.new(width: Size) -> Film {
+  claim result.columns.size == width and every column in result.columns { column is none }
+
+  Film { columns: List.filled(width, none) }
+}
+
+// Gives none for a column that's still blank, or that's off the end of the film.
+pub fn Film.at(self, column: Int) -> Instant? {
+  if 0 <= column < @columns.size { @columns[column] } else { none }
+}
+
+// Returns false, and changes nothing, unless the column was blank.
+pub fn Film.expose(edit self, column: Int, instant: Instant) -> Bool {
+  claim result == (0 <= column < @columns.size and (old self).at(column) is none)
+  claim @columns.size == old @columns.size
+  claim every other: Int {
+    @at(other) == if result and other == column { some(instant) } else { (old self).at(other) }
+  }
+
+  if column < 0 or column >= @columns.size or @columns[column] is not none { return false }
+  @columns[column] = instant
+  true
+}
+
+pub fn Film.is_exposed(self, from: Int, to: Int) -> Bool {
+  for column in from..to {
+    if @at(column) is none { return false }
+  }
+
+  true
+}

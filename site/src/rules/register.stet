@@ -1,0 +1,98 @@
+// Taking the register from the film. It goes by what was printed, and not by where the runner
+// stood.
+import ./film { Film }
+import ./row { Gap }
+import ./units { face_width, grains_per_column }
+
+// A face is believed from four fifths of its true width to five quarters.
+pub const narrowest_face = 32
+pub const widest_face = 50
+
+// How far each eye is from the nose, in columns.
+pub const eye_offset = 8
+
+pub type Verdict = present | too_wide | too_narrow | half_a_face | absent
+
+// What the register says about one place, and how wide the face there is, in columns.
+pub data Mark { verdict: Verdict, width: Int = 0 }
+
+pub fn mark(film: Film, place: Gap) -> Mark {
+  claim (result.verdict == :present) == has_believable_face(film, place)
+  claim if result.verdict == :present { 32 <= result.width <= 50 }
+
+  // If no face will do, the widest is the one that's remarked on.
+  var widest = Mark { verdict: :absent }
+  for from in place.from()..place.to() {
+    invariant widest.verdict != :present
+    invariant every earlier in place.from()..from { not begins_good_face(film, place, earlier) }
+
+    to = end_of_face(film, from) else continue
+    if to > place.to() { continue }
+    found = Mark { verdict: judge(film, from, to), width: to - from }
+    prove (found.verdict == :present) == (32 <= to - from <= 50 and is_whole_face(film, from, to))
+    prove (found.verdict == :present) == begins_good_face(film, place, from)
+    if found.verdict == :present { return found }
+    if found.width > widest.width { widest = found }
+  }
+
+  widest
+}
+
+fn judge(film: Film, from: Int, to: Int) -> Verdict {
+  if to - from > widest_face { return :too_wide }
+  if to - from < narrowest_face { return :too_narrow }
+
+  // One cheek can be dragged out to the width of a whole face, but it fools nobody.
+  var has_left_eye = false, has_right_eye = false
+  for column in from..to {
+    part = part_of_face(film, column) else continue
+    if part <= -eye_offset * grains_per_column { has_left_eye = true }
+    if part >= eye_offset * grains_per_column { has_right_eye = true }
+  }
+
+  if has_left_eye and has_right_eye { :present } else { :half_a_face }
+}
+
+// If a face begins at this column, gives the first column after it.
+fn end_of_face(film: Film, from: Int) -> Int? {
+  if part_of_face(film, from) is none or part_of_face(film, from - 1) is not none { return none }
+  var to = from + 1
+  while part_of_face(film, to) is not none { to += 1 }
+  to
+}
+
+// Which part of the runner's face is printed in this column, in grains to the right of the nose.
+fn part_of_face(film: Film, column: Int) -> Int? {
+  runner = (try film.at(column)).runner
+  part = column * grains_per_column + grains_per_column / 2 - runner.x
+  half = face_width * grains_per_column / 2
+  if runner.is_up() and -half <= part < half { part } else { none }
+}
+
+// The rest of this file states the rule a second time, with its own numbers, for the claim above.
+
+spec fn has_believable_face(film: Film, place: Gap) -> Bool {
+  any from in place.from()..place.to() { begins_good_face(film, place, from) }
+}
+
+spec fn begins_good_face(film: Film, place: Gap, from: Int) -> Bool {
+  any to in from + 32..=from + 50 { to <= place.to() and is_whole_face(film, from, to) }
+}
+
+// These columns, and neither of their neighbors, show the face, and both of its eyes are in them.
+spec fn is_whole_face(film: Film, from: Int, to: Int) -> Bool {
+  (every column in from..to { shows(film, column, -2000, 2000) })
+    and not shows(film, from - 1, -2000, 2000)
+    and not shows(film, to, -2000, 2000)
+    and (any column in from..to { shows(film, column, -2000, -799) })
+    and (any column in from..to { shows(film, column, 800, 2000) })
+}
+
+// The column was exposed while the runner was up, and its middle was this many grains from the
+// nose.
+spec fn shows(film: Film, column: Int, low: Int, high: Int) -> Bool {
+  0 <= column < film.columns.size
+    and film.columns[column] is some(instant)
+    and instant.runner.is_up()
+    and low <= column * 100 + 50 - instant.runner.x < high
+}

@@ -1,0 +1,64 @@
+import ./film { Instant }
+import ./runner { Runner }
+
+const place = Gap { center: 100 }
+
+// Exposes 200 columns, with the runner wherever `pose` says for each.
+fn photograph(pose: fn(Int) -> Runner) -> Film {
+  var film = Film(200)
+  for column in 0..200 {
+    _ = film.expose(column, Instant { tick: column, runner: pose(column) })
+  }
+
+  film
+}
+
+// The runner drifts through the place, by this many grains for each column that's exposed.
+fn drifting(grains: Int) -> Mark {
+  mark(photograph(column => Runner { x: 10_000 + (column - 100) * grains }), place)
+}
+
+test "a face that keeps still is its true width" {
+  expect drifting(0) == Mark { verdict: :present, width: 40 }
+}
+
+test "moving with the slit stretches a face, and moving against it squeezes one" {
+  expect drifting(50) == Mark { verdict: :too_wide, width: 80 }
+  expect drifting(-100) == Mark { verdict: :too_narrow, width: 20 }
+}
+
+test "the limits of belief are 32 and 50 columns" {
+  expect drifting(20) == Mark { verdict: :present, width: 50 }
+  expect drifting(22) == Mark { verdict: :too_wide, width: 51 }
+  expect drifting(-25) == Mark { verdict: :present, width: 32 }
+  expect drifting(-29) == Mark { verdict: :too_narrow, width: 31 }
+}
+
+test "a child who is crouching, or elsewhere, or not yet photographed, is absent" {
+  absent = Mark { verdict: :absent }
+  expect mark(photograph(_ => Runner { x: 10_000, lift: 49 }), place) == absent
+  expect mark(photograph(_ => Runner { x: 2_500 }), place) == absent
+  expect mark(Film(200), place) == absent
+}
+
+test "two slivers don't add up to a face" {
+  bobbing = photograph(column => Runner { x: 10_000, lift: if column == 95 { 0 } else { 100 } })
+  expect mark(bobbing, place) == Mark { verdict: :too_narrow, width: 24 }
+}
+
+test "a cheek that's dragged out to the right width isn't a face" {
+  cheek = photograph(column => Runner {
+    x: column * 100 + 1_500,
+    lift: if 80 <= column < 120 { 100 } else { 0 },
+  })
+
+  expect mark(cheek, place) == Mark { verdict: :half_a_face, width: 40 }
+}
+
+test "a good face counts even beside a wider, bad one" {
+  both = photograph(column => Runner { x: if column < 92 { 7_000 } else { 12_000 } })
+  expect mark(both, place) == Mark { verdict: :present, width: 40 }
+  smeared =
+    photograph(column => Runner { x: if 50 <= column < 105 { column * 100 } else { 13_000 } })
+  expect mark(smeared, place) == Mark { verdict: :present, width: 40 }
+}

@@ -10,6 +10,8 @@ pub data Gap { center: Int }
 pub fn Gap.from(self) -> Int { @center - gap_width / 2 }
 pub fn Gap.to(self) -> Int { @center + gap_width / 2 }
 
+pub fn Gap.overlaps(self, other: Gap) -> Bool { @from() < other.to() and other.from() < @to() }
+
 // How far the middle of the gap is from x. Both are in grains.
 pub fn Gap.distance(self, x: Int) -> Int { (@center * grains_per_column - x).abs() }
 

@@ -1,0 +1,80 @@
+// One attempt at a photograph, which moves on a tick at a time.
+import ./camera { Aim }
+import ./film { Film, Instant }
+import ./lookout { is_hidden }
+import ./register { Mark }
+import ./runner { Runner }
+import ./sitting { Sitting }
+import ./units { Side }
+
+// Glimpses add up, and the runner is caught once they come to this many ticks.
+pub const patience = 70
+
+pub type Attempt {
+  pub readonly sitting: Sitting,
+  pub readonly now: Instant,
+  pub readonly film: Film,
+  pub readonly ticks_seen: Size = 0,
+}
+  // Whatever is in a column is from an instant when the slit was open on that very column.
+  claim every column: Int {
+    if @film.at(column) is some(instant) {
+      @sitting.camera.aim(instant.tick) == Aim { column, is_open: true }
+    }
+  }
+  claim @now.is_caught == (@ticks_seen >= patience)
+
+pub fn Attempt.new(sitting: Sitting) -> Attempt {
+  now = Instant { tick: 0, runner: Runner.standing_in(sitting.places[0].gap) }
+  Attempt { sitting, now, film: Film(sitting.row.width) }
+}
+
+pub fn Attempt.aim(self) -> Aim { @sitting.camera.aim(@now.tick) }
+
+pub fn Attempt.is_over(self) -> Bool { @now.tick >= @sitting.camera.duration() }
+
+pub fn Attempt.is_watched(self) -> Bool { @sitting.lookout.is_watching(@now.runner, @now.tick) }
+
+// Moves on by one tick, and returns the column that was exposed, if any.
+pub fn Attempt.step(edit self, held: Side?) -> Int? {
+  claim @now.tick == old @now.tick + 1 and identical(@sitting, old @sitting)
+
+  // A blank column under the open slit takes the scene as it is now, and no other column changes.
+  spec aimed = (old @sitting).camera.aim(old @now.tick + 1)
+  spec is_blank =
+    0 <= aimed.column < old @film.columns.size and (old @film).at(aimed.column) is none
+  claim result == if aimed.is_open and is_blank { some(aimed.column) } else { none }
+  claim every column: Int {
+    @film.at(column) == if result == some(column) { some(@now) } else { (old @film).at(column) }
+  }
+
+  // Nobody is ever blamed for running where a child hides them from every teacher, or for standing.
+  claim @ticks_seen == old @ticks_seen or any teacher in @sitting.lookout.teachers {
+    not @now.runner.is_up() and not is_hidden(@sitting.lookout, teacher, @now.runner.x, @now.tick)
+  }
+
+  claim if @is_watched() and not old @now.is_caught { @ticks_seen == old @ticks_seen + 1 }
+
+  tick = @now.tick + 1
+  runner = @moved_runner(held)
+  if not @now.is_caught and @sitting.lookout.is_watching(runner, tick) { @ticks_seen += 1 }
+  @now = Instant { tick, runner, is_caught: @ticks_seen >= patience }
+  aim = @sitting.camera.aim(tick)
+  if aim.is_open and @film.expose(aim.column, @now) { aim.column } else { none }
+}
+
+fn Attempt.moved_runner(self, held: Side?) -> Runner {
+  if @now.is_caught { return @now.runner.after_freezing() }
+  side = held else return @now.runner.after_letting_go(@sitting.row)
+  @now.runner.after_running(@sitting.row, side)
+}
+
+// One mark for each of the sitting's places.
+pub fn Attempt.marks(self) -> List<Mark> {
+  @sitting.places.map(place => register.mark(@film, place.gap))
+}
+
+// How many gaps that belong to nobody have a believable face in them.
+pub fn Attempt.extra_faces(self) -> Int {
+  @sitting.spare_gaps().count(gap => register.mark(@film, gap).verdict == :present)
+}

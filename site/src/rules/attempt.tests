@@ -1,0 +1,90 @@
+import ./camera { Camera }
+import ./lookout { Lookout, Prefect, Teacher }
+import ./row { Gap, Row }
+import ./sitting { Place }
+
+// The slit reaches column c at tick 2c, so it's on Ann's face from tick 160 to tick 239.
+fn twins(lookout: Lookout = Lookout {}) -> Attempt {
+  gaps = [100, 500, 900].map(center => Gap { center })
+  Attempt(Sitting {
+    row: Row { width: 1000, gaps },
+    places: [Place { name: "Ann", gap: gaps[0] }, Place { name: "Bea", gap: gaps[2] }],
+    lookout,
+    camera: Camera {}.sweep(1000, 100),
+  })
+}
+
+fn Attempt.play_until(edit self, tick: Int, held: Side? = none) {
+  while @now.tick < tick { _ = @step(held) }
+}
+
+fn Attempt.dash(edit self, at: Int, ticks: Int, side: Side = :right) {
+  @play_until(at)
+  @play_until(at + ticks, held: side)
+}
+
+fn Attempt.verdicts(edit self) -> List<register.Verdict> {
+  @play_until(2000)
+  @marks().map(mark => mark.verdict)
+}
+
+const starer = Teacher { column: 990, reach: 600, sides: [:left], glance: 5000 }
+
+test "standing still leaves the twin absent" {
+  var attempt = twins()
+  expect attempt.verdicts() == [:present, :absent]
+  expect attempt.is_over()
+}
+
+test "a dash after the slit has passed makes both twins present" {
+  var attempt = twins()
+  attempt.dash(250, 480)
+  expect attempt.verdicts() == [:present, :present]
+  expect attempt.extra_faces() == 0
+}
+
+test "leaving too soon stretches the face, or squeezes it if that's against the slit" {
+  var along = twins(), against = twins()
+  along.dash(220, 480)
+  against.dash(190, 60, side: :left)
+  expect along.verdicts() == [:too_wide, :present]
+  expect against.verdicts() == [:too_narrow, :absent]
+}
+
+test "a stop in a spare gap adds a face that's nobody's" {
+  var attempt = twins()
+  attempt.dash(250, 240)
+  attempt.dash(1050, 240)
+  expect attempt.verdicts() == [:present, :present]
+  expect attempt.extra_faces() == 1
+}
+
+test "a runner who is caught goes no further, and the camera carries on" {
+  var attempt = twins(lookout: Lookout { teachers: [starer] })
+  attempt.dash(250, 480)
+  expect attempt.now.is_caught and attempt.ticks_seen == patience
+  expect attempt.verdicts() == [:present, :absent]
+  expect 50_000 < attempt.now.runner.x < 52_000
+  expect attempt.film.is_exposed(0, 1000)
+}
+
+test "the same dash goes unseen behind a prefect" {
+  var attempt = twins(lookout: Lookout { teachers: [starer], prefects: [Prefect { column: 960 }] })
+  attempt.dash(250, 480)
+  expect attempt.verdicts() == [:present, :present] and attempt.ticks_seen == 0
+}
+
+test "whatever is pressed, each column is exposed once, with that instant" (
+  presses: [(Side?, u8)],
+) {
+  var attempt = twins(), seen = Map<Int, Instant>()
+  for (held, ticks) in presses {
+    for _ in 0..ticks {
+      column = attempt.step(held) else continue
+      expect not seen.has(column)
+      seen[column] = attempt.now
+    }
+  }
+
+  for column in 0..1000 { expect attempt.film.at(column) == seen.get(column) }
+}

@@ -2,7 +2,6 @@
 import ./camera { Aim }
 import ./film { Film, Instant }
 import ./lookout { is_hidden }
-import ./register { Mark }
 import ./runner { Runner }
 import ./sitting { Sitting }
 import ./units { Side }
@@ -67,14 +66,4 @@ fn Attempt.moved_runner(self, held: Side?) -> Runner {
   if @now.is_caught { return @now.runner.after_freezing() }
   side = held else return @now.runner.after_letting_go(@sitting.row)
   @now.runner.after_running(@sitting.row, side)
-}
-
-// One mark for each of the sitting's places.
-pub fn Attempt.marks(self) -> List<Mark> {
-  @sitting.places.map(place => register.mark(@film, place.gap))
-}
-
-// How many gaps that belong to nobody have a believable face in them.
-pub fn Attempt.extra_faces(self) -> Int {
-  @sitting.spare_gaps().count(gap => register.mark(@film, gap).verdict == :present)
 }

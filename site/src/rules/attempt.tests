@@ -1,5 +1,7 @@
 import ./camera { Camera }
 import ./lookout { Lookout, Prefect, Teacher }
+import ./outcome { Outcome }
+import ./register
 import ./row { Gap, Row }
 import ./sitting { Place }
 
@@ -25,7 +27,7 @@ fn Attempt.dash(edit self, at: Int, ticks: Int, side: Side = :right) {
 
 fn Attempt.verdicts(edit self) -> List<register.Verdict> {
   @play_until(2000)
-  @marks().map(mark => mark.verdict)
+  Outcome.of(self).lines.map(line => line.mark.verdict)
 }
 
 const starer = Teacher { column: 990, reach: 600, sides: [:left], glance: 5000 }
@@ -40,7 +42,7 @@ test "a dash after the slit has passed makes both twins present" {
   var attempt = twins()
   attempt.dash(250, 480)
   expect attempt.verdicts() == [:present, :present]
-  expect attempt.extra_faces() == 0
+  expect Outcome.of(attempt).extra_faces == 0
 }
 
 test "leaving too soon stretches the face, or squeezes it if that's against the slit" {
@@ -56,7 +58,7 @@ test "a stop in a spare gap adds a face that's nobody's" {
   attempt.dash(250, 240)
   attempt.dash(1050, 240)
   expect attempt.verdicts() == [:present, :present]
-  expect attempt.extra_faces() == 1
+  expect Outcome.of(attempt).extra_faces == 1
 }
 
 test "a runner who is caught goes no further, and the camera carries on" {

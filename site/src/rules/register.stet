@@ -1,5 +1,6 @@
 // Taking the register from the film. It goes by what was printed, and not by where the runner
 // stood.
+import json { Json }
 import ./film { Film }
 import ./row { Gap }
 import ./units { face_width, grains_per_column }
@@ -12,9 +13,11 @@ pub const widest_face = 50
 pub const eye_offset = 8
 
 pub type Verdict = present | too_wide | too_narrow | half_a_face | absent
+pub Verdict is Json
 
 // What the register says about one place, and how wide the face there is, in columns.
 pub data Mark { verdict: Verdict, width: Int = 0 }
+pub Mark is Json
 
 pub fn mark(film: Film, place: Gap) -> Mark {
   claim (result.verdict == :present) == has_believable_face(film, place)

@@ -1,4 +1,3 @@
-import ./outcome
 import ./pilot
 
 fn places_of(sitting: Sitting) -> List<Gap> { sitting.places.map(place => place.gap) }

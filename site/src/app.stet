@@ -6,7 +6,7 @@ import ./rules/attempt { Attempt }
 
 fn draw(canvas: HTMLCanvasElement) {
   pen = canvas.get_context("2d") else return
-  cast = Cast(:infants)
+  cast = Cast(:form_two)
   draw_scene(pen, cast, Attempt(cast.sitting).now, Span { from: 0.0, to: 1280.0 })
 }
 

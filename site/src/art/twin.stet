@@ -1,0 +1,58 @@
+// The runner, who is the only child in scarlet.
+import browser
+import ../rules/film { Instant }
+import ../rules/runner { Runner, full_lift, top_speed }
+import ../rules/units { grains_per_column }
+import ./cast { scarlet }
+import ./face { Expression, Look, Mouth, draw_face }
+import ./pen { Pen, at, box, ink, label, line, oval, polygon }
+import ./pupils { back_row_y, draw_standing, flannel, linen }
+
+// At half of this, which is where the rules say a child is up, the chin just clears the next row.
+const crouch_depth = 112.0
+
+// The middle of the runner's face.
+pub fn head_of(runner: Runner) -> (F64, F64) {
+  crouch = F64(full_lift - runner.lift) / F64(full_lift)
+  (F64(runner.x) / F64(grains_per_column), back_row_y + crouch * crouch_depth)
+}
+
+pub fn draw_twin(pen: Pen, look: Look, now: Instant) {
+  runner = now.runner
+  pace = F64(runner.speed) / F64(top_speed)
+  (x, y) = head_of(runner)
+  at(pen, x, y, () => {
+    if runner.is_up() {
+      draw_standing(pen, scarlet, look.skin, 140.0)
+    } else {
+      draw_scurrying(pen, look, pace, x / 13.0)
+    }
+
+    mouth: Mouth = if now.is_caught { :frown } else if runner.speed == 0 { :grin } else { :gasp }
+    draw_face(pen, look, Expression { mouth, turn: pace * 0.8, are_eyes_shut: now.is_caught })
+    if now.is_caught { draw_dunces_cap(pen) }
+  })
+}
+
+// `stride` is an angle that goes round once for each pair of steps.
+fn draw_scurrying(pen: Pen, look: Look, pace: F64, stride: F64) {
+  hip = -pace * 20.0
+  for side in [-1.0, 1.0] {
+    swing = side * stride.sin() * pace.abs()
+    foot = (hip + side * 6.0 + swing * 20.0, 66.0 - swing.abs() * 7.0)
+    line(pen, linen, 8.0, [(hip + side * 5.0, 44.0), foot])
+    oval(pen, ink, foot.0 + pace * 3.0, foot.1 + 2.0, 8.0, 4.5)
+  }
+
+  box(pen, flannel, hip - 14.0, 36.0, 28.0, 17.0, radius: 6.0)
+  line(pen, scarlet, 30.0, [(hip * 0.3, 20.0), (hip, 31.0)])
+  hand = hip * 0.3 + stride.cos() * 16.0 * pace.abs()
+  line(pen, "#a82920", 8.0, [(hip * 0.4, 27.0), (hand, 41.0)])
+  oval(pen, look.skin, hand, 44.0, 4.5, 4.5)
+}
+
+// It's tall enough to show over the back row, so that the print records the disgrace.
+fn draw_dunces_cap(pen: Pen) {
+  polygon(pen, linen, [(-20.0, -15.0), (0.0, -190.0), (20.0, -15.0)])
+  label(pen, ink, "bold 24px", "D", 0.0, -42.0)
+}

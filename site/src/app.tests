@@ -1,6 +1,70 @@
-import test_tabs { TestColor, css, open_tab }
+import test_tabs { css, wait }
+import ./player { cue, hold, open_game }
 
-test "the class is drawn on the lawn" with test_tabs {
-  tab = open_tab("/")
-  expect tab.color_at(css("canvas"), 5.0, 450.0) == TestColor { r: 131, g: 163, b: 98, a: 255 }
+with test_tabs
+
+const picture = css("#stage canvas")
+
+test "holding Space runs to the twin's place, and letting go pops up there" {
+  tab = open_game()
+  tab.click("Take the photograph")
+  expect cue(tab) == "You're Alfie. Keep still until the light has passed."
+  wait(3.6s)
+  expect cue(tab) == "Now! Hold to run to Archie's place."
+  tab.key_down("space")
+  wait(2.9s)
+  expect cue(tab) == "Let go at Archie's place."
+  tab.key_up("space")
+  wait(0.6s)
+  expect cue(tab) == "You're Archie. Keep still until the light has passed."
+}
+
+test "a finger on the picture runs, and an interrupted touch lets go" {
+  tab = open_game()
+  tab.tap(picture)
+  wait(3.6s)
+  tab.finger_down(picture, 300.0, 100.0)
+  wait(1s)
+  expect cue(tab) == "Let go at Archie's place."
+  tab.cancel_touch()
+  wait(1s)
+  expect cue(tab) == "Now! Hold to run to Archie's place."
+}
+
+test "a run button lets go even if the pointer has slid off it" {
+  tab = open_game()
+  tab.click("Take the photograph")
+  tab.point_at("Hold to run left", 10.0, 10.0)
+  tab.pointer_down()
+  wait(1s)
+  expect cue(tab) == "Let go at Alfie's place."
+  tab.point_at("Hold to run left", 300.0, -200.0)
+  tab.pointer_up()
+  wait(1.2s)
+  expect cue(tab) == "You're Alfie. Keep still until the light has passed."
+}
+
+test "with two keys down the latest wins, and the other takes over when it's let go" {
+  tab = open_game()
+  tab.click("Take the photograph")
+  tab.key_down("right")
+  tab.key_down("a")
+  expect tab.attribute(css(".run.held"), "aria-label") == "Hold to run left"
+  tab.key_up("a")
+  expect tab.attribute(css(".run.held"), "aria-label") == "Hold to run right"
+  tab.key_up("right")
+  expect tab.count(css(".run.held")) == 0
+}
+
+test "a pause stops the camera, and forgets what was held" {
+  tab = open_game()
+  tab.click("Take the photograph")
+  tab.key_down("right")
+  tab.press("escape")
+  wait(10s)
+  expect cue(tab) == "Paused. Nobody move."
+  tab.click("Carry on")
+  tab.key_repeat("right")
+  wait(1s)
+  expect cue(tab) == "You're Alfie. Keep still until the light has passed."
 }

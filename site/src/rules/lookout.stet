@@ -8,6 +8,13 @@ pub const turning_ticks = ticks_per_second
 
 pub type Gaze = ahead | turning(side: Side, elapsed: Int) | glancing(side: Side)
 
+pub fn Gaze.side(self) -> Side? {
+  match self {
+    :ahead => none
+    :turning(side, _) | :glancing(side) => side
+  }
+}
+
 // After `delay`, a teacher turns, glances and rests, over and over, taking `sides` in turn.
 pub data Teacher {
   column: Int,

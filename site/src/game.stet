@@ -1,0 +1,76 @@
+// The attempt that's being played, and the clock that moves it on.
+import ./art/cast { Cast }
+import ./controls
+import ./rules/attempt { Attempt }
+import ./rules/classes { Class }
+import ./rules/units { ticks_per_second }
+
+pub type Phase = ready | playing | paused | hurrying | finished
+
+// Once the player has nothing more to do, the camera finishes the print this many times as fast.
+const hurry = 7.0
+
+// A frame that takes longer than this, in milliseconds, slows the game instead of skipping it.
+const longest_frame = 100.0
+
+pub var class = Class.infants
+pub var phase = Phase.ready
+pub var attempt = Attempt(Class.infants.sitting())
+
+pub live cast = Cast(@class)
+
+pub fn start() {
+  if @phase != :ready and @phase != :finished { return }
+  @attempt = Attempt(@cast.sitting)
+  resume_at_stage()
+}
+
+pub fn resume() {
+  if @phase == :paused { resume_at_stage() }
+}
+
+fn resume_at_stage() {
+  controls.let_go_of_all()
+  @phase = :playing
+  Window.focus("stage")
+}
+
+pub fn pause() {
+  if @phase == :playing { @phase = :paused }
+}
+
+pub fn skip_to_print() {
+  if @phase == :playing or @phase == :paused { @phase = :hurrying }
+}
+
+task run_camera {
+  run while @phase == :playing or @phase == :hurrying
+
+  var last_frame = await Window.next_frame()
+  var ticks_due = 0.0
+  while not @attempt.is_over() {
+    now = await Window.next_frame()
+    seconds = min(now - last_frame, longest_frame) / 1000.0
+    last_frame = now
+    ticks_due += seconds * F64(ticks_per_second) * (if @phase == :hurrying { hurry } else { 1.0 })
+    while ticks_due >= 1.0 and not @attempt.is_over() {
+      tick()
+      ticks_due -= 1.0
+    }
+  }
+
+  @phase = :finished
+}
+
+fn tick() {
+  _ = @attempt.step(if @phase == :playing { controls.held } else { none })
+  if @attempt.now.is_caught { @phase = :hurrying }
+}
+
+// A key that's let go in another window is never reported, so the game waits for the player.
+task pause_when_away {
+  loop {
+    await Window.wait_for(["blur"])
+    pause()
+  }
+}

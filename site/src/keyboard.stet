@@ -1,0 +1,31 @@
+// The keys. Letters go by their place on the keyboard, so that A and D suit any layout.
+import ./controls
+import ./game
+import ./rules/coach
+
+pub fn key_down(event: KeyEvent) {
+  if event.ctrl or event.meta or event.alt { return }
+
+  // A key that's still down from before mustn't start a run, or press a button that has appeared.
+  if event.repeat {
+    if event.code == "Space" or (game.phase == :playing and event.code.starts_with("Arrow")) {
+      event.prevent_default()
+    }
+
+    return
+  }
+
+  match (game.phase, event.code) {
+    (:playing, "Space") => controls.hold(:key(event.code), coach.way_to_run(game.attempt))
+    (:playing, "ArrowLeft" | "KeyA") => controls.hold(:key(event.code), :left)
+    (:playing, "ArrowRight" | "KeyD") => controls.hold(:key(event.code), :right)
+    (:playing, "Escape") => game.pause()
+    (:paused, "Escape") => game.resume()
+    (:hurrying, "Space") => {}
+    else => return
+  }
+
+  event.prevent_default()
+}
+
+pub fn key_up(event: KeyEvent) { controls.let_go(:key(event.code)) }

@@ -1,0 +1,41 @@
+import ./classes { Class }
+
+fn play(edit attempt: Attempt, until_ms: Int, held: Side? = none) {
+  while attempt.now.tick * 5 < until_ms { _ = attempt.step(held) }
+}
+
+test "the cues lead through a class, and warn of a teacher" {
+  var attempt = Attempt(Class.form_one.sitting())
+  play(edit attempt, 2_850)
+  expect cue(attempt) == :hold_still("Asha")
+  play(edit attempt, 2_950)
+  expect cue(attempt) == :run("Anika")
+  play(edit attempt, 4_000, held: :right)
+  expect cue(attempt) == :let_go_at("Anika")
+  play(edit attempt, 4_400, held: :right)
+  expect cue(attempt) == :take_cover
+  play(edit attempt, 5_200)
+  play(edit attempt, 6_400, held: :right)
+  play(edit attempt, 7_000)
+  expect cue(attempt) == :stay_put
+  play(edit attempt, 9_500)
+  expect cue(attempt) == :run("Anika")
+  play(edit attempt, 15_000)
+  expect cue(attempt) == :all_taken
+}
+
+test "the one button runs toward the next place, and back to it after an overshoot" {
+  var attempt = Attempt(Class.infants.sitting())
+  expect way_to_run(attempt) == :right
+  play(edit attempt, 3_500)
+  play(edit attempt, 7_500, held: :right)
+  expect way_to_run(attempt) == :left
+}
+
+test "the one button turns round when the camera doubles back" {
+  var attempt = Attempt(Class.form_four.sitting())
+  play(edit attempt, 4_755)
+  play(edit attempt, 9_405, held: :right)
+  play(edit attempt, 10_500)
+  expect cue(attempt) == :hold_still("Wei") and way_to_run(attempt) == :left
+}

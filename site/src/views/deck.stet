@@ -1,0 +1,74 @@
+// The panel under the stage, which says what to do and has the buttons for it.
+import icons { Icon }
+import ../controls
+import ../game
+import ../rules/attempt { patience }
+import ../rules/coach { Cue }
+import ../rules/units { Side }
+
+pub view Deck() {
+  <div class="deck">
+    match game.phase {
+      :ready | :finished => <button class="primary" autofocus on.click={game.start()}>
+        "Take the photograph"
+      </button>
+      :paused => <Paused/>
+      :playing | :hurrying => <Playing/>
+    }
+  </div>
+}
+
+view Paused() {
+  <p class="cue" role="status">"Paused. Nobody move."</p>
+  <div class="row">
+    <button class="primary" autofocus on.click={game.resume()}>"Carry on"</button>
+    <button on.click={game.skip_to_print()}>"Skip to the print"</button>
+  </div>
+}
+
+view Playing() {
+  live cue = coach.cue(game.attempt)
+  live is_hurrying = game.phase == :hurrying
+  live suspicion = game.attempt.ticks_seen * 100 / patience
+
+  <p class="cue" class.urgent={@cue is :stay_put | :take_cover | :caught} role="status">
+    if @is_hurrying and @cue != :caught { "Winding on…" } else { {words_for(@cue)} }
+  </p>
+  <div class="row">
+    <RunButton side={:left}/>
+    <RunButton side={:right}/>
+    <label class="suspicion">"Suspicion" <progress max="100" value={@suspicion}></progress></label>
+    <button class="ghost" disabled={@is_hurrying} on.click={game.pause()}>"Pause"</button>
+    <button class="ghost" disabled={@is_hurrying} on.click={game.skip_to_print()}>
+      "Skip to the print"
+    </button>
+  </div>
+}
+
+view RunButton(side: Side) {
+  <button
+    class="run"
+    class.held={controls.held == side}
+    aria-label="Hold to run {side.name}"
+    tabindex="-1"
+    on.pointerdown={if event.button == 0 { controls.hold(:pointer(event.id), side) }}
+    on.pointermove={}
+    on.pointerup={controls.let_go(:pointer(event.id))}
+    on.pointercancel={controls.let_go(:pointer(event.id))}
+    on.contextmenu.prevent={}
+  >
+    <Icon name={if side == :left { icons.arrow_left } else { icons.arrow_right }}/>
+  </button>
+}
+
+fn words_for(cue: Cue) -> Text {
+  match cue {
+    :hold_still(name) => "You're {name}. Keep still until the light has passed."
+    :run(name) => "Now! Hold to run to {name}'s place."
+    :let_go_at(name) => "Let go at {name}'s place."
+    :stay_put => "A teacher is looking this way. Stay put."
+    :take_cover => "Teacher! Let go, or get out of sight."
+    :all_taken => "The camera has passed every place."
+    :caught => "Caught! The camera carries on without you."
+  }
+}

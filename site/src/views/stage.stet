@@ -1,0 +1,81 @@
+// The live view of the class, which scrolls to follow the runner.
+import browser
+import ../art/backdrop { scene_height }
+import ../art/pen { Span }
+import ../art/scene { draw_scene }
+import ../art/twin { head_of }
+import ../controls
+import ../game
+import ../rules/coach
+
+// More pixels than this for each of the page's cost time, and don't look any better.
+const highest_pixel_ratio = 2.0
+
+pub view Stage() {
+  <div id="stage" class="stage" tabindex="-1">
+    <canvas
+      key={game.class}
+      role="img"
+      aria-label="{game.class.title}, lined up for the photograph"
+      on.mount={await keep_drawing(element)}
+      on.pointerdown={if event.button == 0 { press(event.id) }}
+      on.pointermove={}
+      on.pointerup={controls.let_go(:pointer(event.id))}
+      on.pointercancel={controls.let_go(:pointer(event.id))}
+      on.contextmenu={if game.phase == :playing { event.prevent_default() }}
+    ></canvas>
+  </div>
+}
+
+fn press(pointer: Int) {
+  match game.phase {
+    :ready => game.start()
+    :paused => game.resume()
+    :playing => controls.hold(:pointer(pointer), coach.way_to_run(game.attempt))
+    :hurrying | :finished => {}
+  }
+}
+
+fn keep_drawing(canvas: HTMLCanvasElement) {
+  pen = canvas.get_context("2d", alpha: false) else return
+  var left: F64? = none, last_frame = 0.0, drawn: (Int, F64)? = none
+  loop {
+    now = await Window.next_frame()
+    if fit_to_screen(canvas) { drawn = none }
+    if canvas.height == 0 { continue }
+    scale = F64(canvas.height) / scene_height
+    columns = F64(canvas.width) / scale
+    from = follow(left, best_view(columns), (now - last_frame) / 1000.0)
+    left = from
+    last_frame = now
+    if drawn == (game.attempt.now.tick, from) { continue }
+    drawn = (game.attempt.now.tick, from)
+    pen.set_transform(scale, 0, 0, scale, -from * scale, 0)
+    draw_scene(pen, game.cast, game.attempt.now, Span { from, to: from + columns })
+  }
+}
+
+// Returns true if the canvas had to change size, which wipes it.
+fn fit_to_screen(canvas: HTMLCanvasElement) -> Bool {
+  ratio = min(window.device_pixel_ratio, highest_pixel_ratio)
+  width = (F64(canvas.client_width) * ratio).to_int_clamped()
+  height = (F64(canvas.client_height) * ratio).to_int_clamped()
+  if canvas.width == width and canvas.height == height { return false }
+  canvas.width = width
+  canvas.height = height
+  true
+}
+
+// The leftmost column to show, when there's room for this many. It leaves more room ahead.
+fn best_view(columns: F64) -> F64 {
+  spare = F64(game.cast.sitting.row.width) - columns
+  if spare <= 0.0 { return spare / 2.0 }
+  behind = 0.5 - 0.14 * F64(coach.way_to_run(game.attempt).sign)
+  (head_of(game.attempt.now.runner).0 - columns * behind).clamp(0.0, spare)
+}
+
+// Eases toward the target, and lands on it exactly so that a still scene isn't drawn again.
+fn follow(position: F64?, target: F64, seconds: F64) -> F64 {
+  lag = ((position else target) - target) * (-seconds * 7.0).exp()
+  if lag.abs() < 0.2 { target } else { target + lag }
+}

@@ -28,7 +28,10 @@ body { background: var(--paper); color: var(--ink) }
 .masthead h1 { font-size: 1.9rem; letter-spacing: -0.01em }
 .masthead p { color: var(--faded-ink); font-style: italic }
 
+.below-stage { display: grid; grid-template-columns: 1fr min(42%, 30rem); gap: 1rem 2rem; margin-top: 1.1rem }
+
 @media (max-width: 700px) {
+  .below-stage { grid-template-columns: 1fr }
   .page { padding-inline: 0.6rem }
   .masthead h1 { font-size: 1.45rem }
   .masthead p { display: none }

@@ -1,6 +1,7 @@
 import ./keyboard
 import ./views/deck { Deck }
 import ./views/stage { Stage }
+import ./views/strip { Strip }
 
 view Page() {
   <div class="page" on.keydown={keyboard.key_down(event)} on.keyup={keyboard.key_up(event)}>
@@ -10,7 +11,7 @@ view Page() {
     </header>
     <main>
       <Stage/>
-      <Deck/>
+      <div class="below-stage"><Deck/><Strip/></div>
     </main>
   </div>
 }

@@ -1,6 +1,7 @@
 // The attempt that's being played, and the clock that moves it on.
 import ./art/cast { Cast }
 import ./controls
+import ./darkroom
 import ./rules/attempt { Attempt }
 import ./rules/classes { Class }
 import ./rules/units { ticks_per_second }
@@ -17,12 +18,20 @@ pub var class = Class.infants
 pub var phase = Phase.ready
 pub var attempt = Attempt(Class.infants.sitting())
 
+// Each attempt gets a blank canvas, which is keyed by this.
+pub var films_loaded = 0
+
 pub live cast = Cast(@class)
 
 pub fn start() {
   if @phase != :ready and @phase != :finished { return }
-  @attempt = Attempt(@cast.sitting)
+  load_film()
   resume_at_stage()
+}
+
+fn load_film() {
+  @attempt = Attempt(@cast.sitting)
+  @films_loaded += 1
 }
 
 pub fn resume() {
@@ -63,7 +72,8 @@ task run_camera {
 }
 
 fn tick() {
-  _ = @attempt.step(if @phase == :playing { controls.held } else { none })
+  exposed = @attempt.step(if @phase == :playing { controls.held } else { none })
+  if exposed is some(column) { darkroom.expose(@cast, column, @attempt.now) }
   if @attempt.now.is_caught { @phase = :hurrying }
 }
 

@@ -1,0 +1,54 @@
+// The print so far. What's still blank shows the camera's route, so it's a map of the class too.
+import browser
+import ../art/backdrop { scene_height }
+import ../art/print { pixels_per_column }
+import ../darkroom
+import ../game
+import ../rules/units { grains_per_column }
+
+pub view Strip() {
+  live sitting = game.cast.sitting
+  live width = @sitting.row.width
+  live passes = @sitting.camera.legs.filter(leg => leg.is_open)
+  live aim = game.attempt.aim()
+
+  fn percent(column: Int) -> F64 { F64(column) * 100.0 / F64(@width) }
+
+  <figure class="strip">
+    <div class="film">
+      for i, leg in @passes key i {
+        <div
+          class="pass"
+          style.left="{percent(min(leg.from, leg.to))}%"
+          style.width="{percent((leg.to - leg.from).abs())}%"
+        >
+          <span class="arrow">
+            if leg.side() == :left { "←" } else { "→" }
+          </span>
+          <span>
+            if @passes.size > 1 { "Pass {i + 1}" } else { "Your print appears here" }
+          </span>
+        </div>
+      }
+      <canvas
+        id="print"
+        key={game.films_loaded}
+        width={@width * pixels_per_column}
+        height={scene_height.to_int_clamped() * pixels_per_column}
+        role="img"
+        aria-label="The print so far"
+        on.mount={darkroom.load(element)}
+      ></canvas>
+      <div class="slit" class.capped={not @aim.is_open} style.left="{percent(@aim.column)}%"></div>
+      <div
+        class="runner"
+        style.left="{percent(game.attempt.now.runner.x / grains_per_column)}%"
+      ></div>
+    </div>
+    <figcaption>
+      for place in @sitting.places key place.name {
+        <span style.left="{percent(place.gap.center)}%">{place.name}</span>
+      }
+    </figcaption>
+  </figure>
+}

@@ -1,4 +1,4 @@
-import test_tabs { css, wait }
+import test_tabs { BrowserTab, TestColor, css, wait }
 import ./player { cue, hold, open_game }
 
 with test_tabs
@@ -67,4 +67,25 @@ test "a pause stops the camera, and forgets what was held" {
   tab.key_repeat("right")
   wait(1s)
   expect cue(tab) == "You're Alfie. Keep still until the light has passed."
+}
+
+test "the stage marks a place as soon as it's taken, and points to the nearest gap" {
+  tab = open_game()
+  tab.click("Take the photograph")
+  wait(3s)
+  expect stage_color(tab, 166, 112) == TestColor { r: 255, g: 250, b: 240, a: 255 }
+  wait(0.8s)
+  expect stage_color(tab, 166, 112) == TestColor { r: 44, g: 107, b: 65, a: 255 }
+
+  // After two seconds the runner is a little past the spare gap, which is still the nearest.
+  tab.key_down("space")
+  wait(2s)
+  expect stage_color(tab, 676, 222) == TestColor { r: 210, g: 54, b: 43, a: 255 }
+}
+
+// The window is wide enough for all 1352 columns of the infants, so they're centered.
+fn stage_color(tab: BrowserTab, column: Int, y: Int) -> TestColor {
+  box = tab.bounding_box(picture)
+  scale = box.height / 480.0
+  tab.color_at(picture, box.width / 2.0 + F64(column - 676) * scale, F64(y) * scale)
 }

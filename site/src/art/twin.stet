@@ -1,20 +1,19 @@
 // The runner, who is the only child in scarlet.
 import browser
 import ../rules/film { Instant }
-import ../rules/runner { Runner, full_lift, top_speed }
+import ../rules/runner { Runner, face_lift, full_lift, top_speed }
 import ../rules/units { grains_per_column }
 import ./cast { scarlet }
 import ./face { Expression, Look, Mouth, draw_face }
 import ./pen { Pen, at, box, ink, label, line, oval, polygon }
 import ./pupils { back_row_y, draw_standing, flannel, linen }
 
-// At half of this, which is where the rules say a child is up, the chin just clears the next row.
-const crouch_depth = 112.0
-
-// The middle of the runner's face.
+// The middle of the runner's face. It hardly sinks while the rules count it as up, and then drops
+// out of sight at once, so the face that's seen on the print is the face that's measured.
 pub fn head_of(runner: Runner) -> (F64, F64) {
-  crouch = F64(full_lift - runner.lift) / F64(full_lift)
-  (F64(runner.x) / F64(grains_per_column), back_row_y + crouch * crouch_depth)
+  sag = F64(full_lift - runner.lift) * 0.24
+  drop = F64((face_lift - runner.lift).clamp(0, 16)) * 5.5
+  (F64(runner.x) / F64(grains_per_column), back_row_y + sag + drop)
 }
 
 pub fn draw_twin(pen: Pen, look: Look, now: Instant) {

@@ -33,22 +33,29 @@ pub fn way_to_run(attempt: Attempt) -> Side {
 
 pub fn cue(attempt: Attempt) -> Cue {
   runner = attempt.now.runner
+  here = runner.x / grains_per_column
   if attempt.now.is_caught { return :caught }
-  if not runner.is_up() and is_risky(attempt, runner.x) { return :take_cover }
+  if not runner.is_up() and is_risky(attempt, here, here) { return :take_cover }
   place = places_left(attempt).first() else return :all_taken
   if runner.is_in(place.gap) { return :hold_still(place.name) }
   if not runner.is_up() { return :let_go_at(place.name) }
-  if is_risky(attempt, runner.x) { :stay_put } else { :run(place.name) }
+
+  side = way_to_run(attempt)
+  ahead = attempt.sitting.row.gaps.filter(
+    gap => not runner.is_in(gap) and (gap.center - here) * side.sign > 0
+  )
+  next = ahead.min_by(gap => gap.distance(runner.x)) else place.gap
+  if is_risky(attempt, here, next.center) { :stay_put } else { :run(place.name) }
 }
 
-// A teacher is glancing at this spot, or is turning to.
-fn is_risky(attempt: Attempt, x: Int) -> Bool {
+// A teacher is glancing at some of the lane between these two columns, or is turning to.
+fn is_risky(attempt: Attempt, from: Int, to: Int) -> Bool {
   lookout = attempt.sitting.lookout
   tick = attempt.now.tick
   for teacher in lookout.teachers {
     side = teacher.gaze(tick).side() else continue
-    away = (x - teacher.column * grains_per_column) * side.sign
-    if 0 <= away < lookout.sight(teacher, side, tick) * grains_per_column { return true }
+    (a, b) = ((from - teacher.column) * side.sign, (to - teacher.column) * side.sign)
+    if max(a, b) >= 0 and min(a, b) < lookout.sight(teacher, side, tick) { return true }
   }
 
   false

@@ -14,6 +14,10 @@ test "the cues lead through a class, and warn of a teacher" {
   expect cue(attempt) == :let_go_at("Anika")
   play(edit attempt, 4_400, held: :right)
   expect cue(attempt) == :take_cover
+  play(edit attempt, 5_000)
+
+  // This gap is just out of the teacher's reach, but the way to the next one isn't.
+  expect cue(attempt) == :stay_put
   play(edit attempt, 5_200)
   play(edit attempt, 6_400, held: :right)
   play(edit attempt, 7_000)

@@ -15,7 +15,7 @@ pub const full_lift = 100
 pub type Lift = Int where 0 <= it <= full_lift
 
 // From this lift up, the whole face clears the heads of the row in front.
-const face_lift = 50
+pub const face_lift = 50
 
 // The neighbors leave no room to rise further than this from the middle of a gap, in grains.
 const elbow_room = 4800

@@ -66,7 +66,7 @@ fn words_for(cue: Cue) -> Text {
     :hold_still(name) => "You're {name}. Keep still until the light has passed."
     :run(name) => "Now! Hold to run to {name}'s place."
     :let_go_at(name) => "Let go at {name}'s place."
-    :stay_put => "A teacher is looking this way. Stay put."
+    :stay_put => "A teacher is watching the way ahead. Stay put."
     :take_cover => "Teacher! Let go, or get out of sight."
     :all_taken => "The camera has passed every place."
     :caught => "Caught! The camera carries on without you."

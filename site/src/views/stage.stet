@@ -2,7 +2,7 @@
 import browser
 import ../art/backdrop { scene_height }
 import ../art/pen { Span }
-import ../art/scene { draw_scene }
+import ../art/scene { draw_stage }
 import ../art/twin { head_of }
 import ../controls
 import ../game
@@ -51,7 +51,7 @@ fn keep_drawing(canvas: HTMLCanvasElement) {
     if drawn == (game.attempt.now.tick, from) { continue }
     drawn = (game.attempt.now.tick, from)
     pen.set_transform(scale, 0, 0, scale, -from * scale, 0)
-    draw_scene(pen, game.cast, game.attempt.now, Span { from, to: from + columns })
+    draw_stage(pen, game.cast, game.attempt, Span { from, to: from + columns })
   }
 }
 

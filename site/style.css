@@ -20,7 +20,11 @@
   --darkroom: #211a16;
 }
 
-body { background: var(--paper); color: var(--ink) }
+html, body { background: var(--paper); color: var(--ink) }
+
+button:not(.primary, .ghost, .plain, [role="tab"]) { background: var(--card-paper); box-shadow: 0 0 0 1px #a8977a }
+
+h1, h2, h3, p { margin: 0 }
 
 .page { max-width: 1500px; margin: 0 auto; padding: 0.7rem 1.25rem 3rem; outline: none }
 

@@ -1,5 +1,7 @@
+import ./game
 import ./keyboard
 import ./views/deck { Deck }
+import ./views/print_view { PrintView }
 import ./views/stage { Stage }
 import ./views/strip { Strip }
 
@@ -10,8 +12,14 @@ view Page() {
       <p>"One child, one slow camera, and a register to fill."</p>
     </header>
     <main>
-      <Stage/>
-      <div class="below-stage"><Deck/><Strip/></div>
+      if game.phase is :finished(print, picture) {
+        <PrintView print={print} picture={picture}>
+          <button class="primary" autofocus on.click={game.start()}>"Take it again"</button>
+        </PrintView>
+      } else {
+        <Stage/>
+        <div class="below-stage"><Deck/><Strip/></div>
+      }
     </main>
   </div>
 }

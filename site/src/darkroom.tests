@@ -1,5 +1,5 @@
 import test_tabs { BrowserTab, TestColor, css, wait }
-import ./player { hold, open_game }
+import ./player { finish, hold, open_game }
 
 with test_tabs
 
@@ -37,8 +37,8 @@ test "the next attempt starts on a blank print" {
   tab.click("Skip to the print")
   wait(1s)
   expect printed(tab, 245, 100).a == 255
-  wait(2s)
-  tab.click("Take the photograph")
+  finish(tab)
+  tab.click("Take it again")
   wait(0.2s)
   expect printed(tab, 245, 100).a == 0
 }

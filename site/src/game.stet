@@ -1,12 +1,15 @@
 // The attempt that's being played, and the clock that moves it on.
+import page
 import ./art/cast { Cast }
 import ./controls
 import ./darkroom
 import ./rules/attempt { Attempt }
 import ./rules/classes { Class }
+import ./rules/outcome { Outcome }
+import ./rules/print { Print }
 import ./rules/units { ticks_per_second }
 
-pub type Phase = ready | playing | paused | hurrying | finished
+pub type Phase = ready | playing | paused | hurrying | developing | finished(Print, File?)
 
 // Once the player has nothing more to do, the camera finishes the print this many times as fast.
 const hurry = 7.0
@@ -24,7 +27,7 @@ pub var films_loaded = 0
 pub live cast = Cast(@class)
 
 pub fn start() {
-  if @phase != :ready and @phase != :finished { return }
+  if @phase is not :ready | :finished(_, _) { return }
   load_film()
   resume_at_stage()
 }
@@ -68,7 +71,22 @@ task run_camera {
     }
   }
 
-  @phase = :finished
+  develop()
+}
+
+action develop() {
+  skip if running
+
+  @phase = :developing
+  print = Print {
+    id: page.uuid(),
+    number: @films_loaded,
+    class: @class,
+    outcome: Outcome.of(@attempt),
+  }
+
+  picture = await darkroom.develop(print)
+  @phase = :finished(print, picture)
 }
 
 fn tick() {

@@ -21,7 +21,7 @@ pub fn key_down(event: KeyEvent) {
     (:playing, "ArrowRight" | "KeyD") => controls.hold(:key(event.code), :right)
     (:playing, "Escape") => game.pause()
     (:paused, "Escape") => game.resume()
-    (:hurrying, "Space") => {}
+    (:hurrying | :developing, "Space") => {}
     else => return
   }
 

@@ -1,5 +1,5 @@
 // What the page tests have in common.
-import test_tabs { BrowserTab, css, open_tab, wait }
+import test_tabs { BrowserTab, becomes_true, css, open_tab, wait }
 
 // Twenty frames a second is enough to play by, and keeps the tests quick.
 pub fn open_game() -> BrowserTab {
@@ -16,3 +16,11 @@ pub fn hold(tab: BrowserTab, key: Str, time: Duration) {
 }
 
 pub fn cue(tab: BrowserTab) -> Text { tab.texts(css(".cue")).join("") }
+
+// Lets the camera run to its end, and waits for the print.
+pub fn finish(tab: BrowserTab) {
+  if tab.is_enabled("Skip to the print") { tab.click("Skip to the print") }
+  expect becomes_true(30s, () => tab.is_visible(css(".print-view")))
+}
+
+pub fn headline(tab: BrowserTab) -> Text { tab.texts(css(".print-view h2")).join("") }

@@ -1,4 +1,5 @@
 // The classes to be photographed, from the easiest to the hardest.
+import json { Json }
 import ./camera { Camera }
 import ./lookout { Lookout, Prefect, Teacher }
 import ./row { Gap, Row, slot_width }
@@ -14,6 +15,8 @@ pub table Class | title: Str     | year: Int | family: Str {
   form_five     | "Form V"       | 1931      | "Quill"
   whole_school  | "Whole School" | 1932      | "Pockett"
 }
+
+pub Class is Json
 
 pub fn Class.next(self) -> Class? { Class.all.get(Int(self) + 1) }
 

@@ -6,7 +6,7 @@ import ./units { Side, grains_per_column }
 // Speeds are in grains a tick. A shuffle along the bench is close to the camera's own speed, which
 // is why leaving too soon drags a face out so far.
 pub const top_speed = 170
-const shuffle_speed = 58
+const shuffle_speed = 48
 const settling_speed = 25
 const acceleration = 6
 

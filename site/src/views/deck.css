@@ -4,6 +4,6 @@
 .cue.urgent { color: var(--scarlet) }
 
 .run { width: 4.5rem; height: 3rem; touch-action: none; user-select: none; -webkit-user-select: none }
-.run.held { background: var(--scarlet); color: white }
+button.run.held { background: var(--scarlet); color: white }
 
 .suspicion { gap: 0.15rem; width: 8rem; font-size: 0.85rem; color: var(--faded-ink) }

@@ -9,11 +9,11 @@ import ../rules/units { Side }
 pub view Deck() {
   <div class="deck">
     match game.phase {
-      :ready | :finished => <button class="primary" autofocus on.click={game.start()}>
+      :ready | :finished(_, _) => <button class="primary" autofocus on.click={game.start()}>
         "Take the photograph"
       </button>
       :paused => <Paused/>
-      :playing | :hurrying => <Playing/>
+      :playing | :hurrying | :developing => <Playing/>
     }
   </div>
 }
@@ -28,7 +28,7 @@ view Paused() {
 
 view Playing() {
   live cue = coach.cue(game.attempt)
-  live is_hurrying = game.phase == :hurrying
+  live is_hurrying = game.phase != :playing
   live suspicion = game.attempt.ticks_seen * 100 / patience
 
   <p class="cue" class.urgent={@cue is :stay_put | :take_cover | :caught} role="status">

@@ -32,7 +32,7 @@ fn press(pointer: Int) {
     :ready => game.start()
     :paused => game.resume()
     :playing => controls.hold(:pointer(pointer), coach.way_to_run(game.attempt))
-    :hurrying | :finished => {}
+    :hurrying | :developing | :finished(_, _) => {}
   }
 }
 

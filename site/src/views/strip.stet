@@ -1,7 +1,7 @@
 // The print so far. What's still blank shows the camera's route, so it's a map of the class too.
 import browser
 import ../art/backdrop { scene_height }
-import ../art/print { pixels_per_column }
+import ../art/printing { pixels_per_column }
 import ../darkroom
 import ../game
 import ../rules/units { grains_per_column }

@@ -24,7 +24,7 @@ pub fn print_column(pen: Pen, cast: Cast, column: Int, instant: Instant) {
 // Turns the column sepia, but for a hint of color, as if it had been tinted by hand.
 fn tone(pen: Pen, column: Int, tick: Int) {
   pen.global_composite_operation = :color
-  pen.fill_style = "rgb(138 110 78 / 0.84)"
+  pen.fill_style = "rgb(138 114 78 / 0.84)"
   pen.fill_rect(column, 0, 1, scene_height)
 
   // Clockwork never runs quite evenly, and that leaves faint bands on a real print too.

@@ -1,0 +1,46 @@
+import test_tabs { BrowserTab, css, wait }
+import ../player { finish, hold, open_game }
+
+with test_tabs
+
+fn register_lines(tab: BrowserTab) -> List<Text> { tab.texts(css(".register h3")) }
+fn earned(tab: BrowserTab) -> List<Text> { tab.texts(css(".stars .earned b")) }
+
+test "a clean dash has both twins marked present, and the print can be saved" {
+  tab = open_game()
+  tab.click("Take the photograph")
+  wait(3.6s)
+  hold(tab, "space", 2.9s)
+  finish(tab)
+  expect player.headline(tab) == "Both twins present!"
+  expect register_lines(tab) == ["Alfie Present", "Archie Present"]
+  expect tab.texts(css(".width")) == ["100% of true width", "100% of true width"]
+  expect earned(tab) == ["Full register", "Never seen"]
+  tab.click("Save")
+  [file] = tab.downloads() else panic("there's one download")
+  expect file.name == "both-twins-present-1.jpg" and file.body.be16(0) == 0xffd8
+}
+
+test "posing in the spare gap on the way earns the third star" {
+  tab = open_game()
+  tab.click("Take the photograph")
+  wait(3.6s)
+  hold(tab, "space", 1.5s)
+  wait(2.2s)
+  hold(tab, "space", 1.5s)
+  finish(tab)
+  expect earned(tab) == ["Full register", "Never seen", "One too many"]
+}
+
+test "leaving too soon and never arriving has both marked absent, each for its own reason" {
+  tab = open_game()
+  tab.click("Take the photograph")
+  wait(3.25s)
+  hold(tab, "space", 1.5s)
+  finish(tab)
+  expect player.headline(tab) == "Alfie and Archie are marked absent"
+  expect register_lines(tab) == ["Alfie Absent", "Archie Absent"]
+  expect tab.texts(css(".remark"))
+    == ["Nobody's face is that wide. You moved along with the light.", "No face in this place."]
+  expect earned(tab).is_empty()
+}

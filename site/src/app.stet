@@ -1,25 +1,43 @@
+import widgets/tabs
 import ./game
 import ./keyboard
+import ./rules/print { Print }
+import ./views/class_tabs { ClassTabs }
 import ./views/deck { Deck }
 import ./views/print_view { PrintView }
 import ./views/stage { Stage }
 import ./views/strip { Strip }
 
 view Page() {
-  <div class="page" on.keydown={keyboard.key_down(event)} on.keyup={keyboard.key_up(event)}>
+  <div
+    class="page"
+    class.under-way={game.is_under_way}
+    on.keydown={keyboard.key_down(event)}
+    on.keyup={keyboard.key_up(event)}
+  >
     <header class="masthead">
       <h1>"Both Twins Present"</h1>
       <p>"One child, one slow camera, and a register to fill."</p>
     </header>
     <main>
-      if game.phase is :finished(print, picture) {
-        <PrintView print={print} picture={picture}>
-          <button class="primary" autofocus on.click={game.start()}>"Take it again"</button>
-        </PrintView>
-      } else {
-        <Stage/>
-        <div class="below-stage"><Deck/><Strip/></div>
-      }
+      <ClassTabs/>
+      <tabs.Panel id="classes">
+        if game.phase is :finished(print, picture) {
+          <PrintView print={print} picture={picture}><WhatNext print={print}/></PrintView>
+        } else {
+          <Stage/>
+          <div class="below-stage"><Deck/><Strip/></div>
+        }
+      </tabs.Panel>
     </main>
   </div>
+}
+
+view WhatNext(print: Print) {
+  if print.outcome.has(:full_register) and print.class.next() is some(next) {
+    <button class="primary" autofocus on.click={game.choose(next)}>"On to {next.title}"</button>
+    <button on.click={game.start()}>"Take it again"</button>
+  } else {
+    <button class="primary" autofocus on.click={game.start()}>"Take it again"</button>
+  }
 }

@@ -1,5 +1,6 @@
 // The attempt that's being played, and the clock that moves it on.
 import page
+import storage
 import ./art/cast { Cast }
 import ./controls
 import ./darkroom
@@ -7,6 +8,7 @@ import ./rules/attempt { Attempt }
 import ./rules/classes { Class }
 import ./rules/outcome { Outcome }
 import ./rules/print { Print }
+import ./rules/progress { Progress }
 import ./rules/units { ticks_per_second }
 
 pub type Phase = ready | playing | paused | hurrying | developing | finished(Print, File?)
@@ -17,6 +19,8 @@ const hurry = 7.0
 // A frame that takes longer than this, in milliseconds, slows the game instead of skipping it.
 const longest_frame = 100.0
 
+pub live progress = storage.slot("progress", Progress {})
+
 pub var class = Class.infants
 pub var phase = Phase.ready
 pub var attempt = Attempt(Class.infants.sitting())
@@ -26,8 +30,20 @@ pub var films_loaded = 0
 
 pub live cast = Cast(@class)
 
+pub live is_under_way = @phase is not :ready | :finished(_, _)
+
+task open_where_left_off { choose(@progress.value.class_to_try()) }
+
+// An attempt that's under way has to make its print first.
+pub fn choose(next: Class) {
+  if @is_under_way { return }
+  @class = next
+  @phase = :ready
+  load_film()
+}
+
 pub fn start() {
-  if @phase is not :ready | :finished(_, _) { return }
+  if @is_under_way { return }
   load_film()
   resume_at_stage()
 }
@@ -78,13 +94,9 @@ action develop() {
   skip if running
 
   @phase = :developing
-  print = Print {
-    id: page.uuid(),
-    number: @films_loaded,
-    class: @class,
-    outcome: Outcome.of(@attempt),
-  }
-
+  (taken, outcome) = (@class, Outcome.of(@attempt))
+  number = @progress.change(it => it.record(taken, outcome.stars()))
+  print = Print { id: page.uuid(), number, class: taken, outcome }
   picture = await darkroom.develop(print)
   @phase = :finished(print, picture)
 }

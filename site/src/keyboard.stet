@@ -1,4 +1,5 @@
 // The keys. Letters go by their place on the keyboard, so that A and D suit any layout.
+import browser
 import ./controls
 import ./game
 import ./rules/coach
@@ -20,6 +21,7 @@ pub fn key_down(event: KeyEvent) {
     (:playing, "ArrowLeft" | "KeyA") => controls.hold(:key(event.code), :left)
     (:playing, "ArrowRight" | "KeyD") => controls.hold(:key(event.code), :right)
     (:playing, "Escape") => game.pause()
+    (:ready, "Space") if not is_on_button() => game.start()
     (:paused, "Escape") => game.resume()
     (:hurrying | :developing, "Space") => {}
     else => return
@@ -29,3 +31,8 @@ pub fn key_down(event: KeyEvent) {
 }
 
 pub fn key_up(event: KeyEvent) { controls.let_go(:key(event.code)) }
+
+// Space presses a button that has the focus, but there's nothing for it to do on a class's tab.
+fn is_on_button() -> Bool {
+  document.query_selector("button:focus:not([role=tab])") is not none
+}

@@ -24,3 +24,7 @@ pub fn finish(tab: BrowserTab) {
 }
 
 pub fn headline(tab: BrowserTab) -> Text { tab.texts(css(".print-view h2")).join("") }
+
+pub fn choose_class(tab: BrowserTab, title: Str) {
+  tab.click(css("[role=tab]", text: "{title} ☆☆☆"))
+}

@@ -7,3 +7,5 @@
 button.run.held { background: var(--scarlet); color: white }
 
 .suspicion { gap: 0.15rem; width: 8rem; font-size: 0.85rem; color: var(--faded-ink) }
+
+.keys { color: var(--faded-ink) }

@@ -3,18 +3,34 @@ import icons { Icon }
 import ../controls
 import ../game
 import ../rules/attempt { patience }
+import ../rules/briefings { advice, predicament }
 import ../rules/coach { Cue }
 import ../rules/units { Side }
 
 pub view Deck() {
   <div class="deck">
     match game.phase {
-      :ready | :finished(_, _) => <button class="primary" autofocus on.click={game.start()}>
-        "Take the photograph"
-      </button>
+      :ready | :finished(_, _) => <Briefing/>
       :paused => <Paused/>
       :playing | :hurrying | :developing => <Playing/>
     }
+  </div>
+}
+
+view Briefing() {
+  <p class="cue">{predicament(game.class)}</p>
+  <p>{advice(game.class)}</p>
+  <div class="row">
+    <button class="primary" id="start" autofocus on.click={game.start()}>
+      "Take the photograph"
+    </button>
+    <p class="keys">
+      <b>"Hold"</b> " "
+      <span class="wide-only"><kbd>"Space"</kbd> " or "</span>
+      "the picture to run. "
+      <b>"Let go"</b>
+      " to pop up."
+    </p>
   </div>
 }
 

@@ -1,0 +1,5 @@
+.classes { margin-bottom: 0.6rem }
+.classes :global([role="tablist"]) { margin: 0; overflow-x: auto }
+.classes :global([role="tab"]) { white-space: nowrap }
+
+.tally { color: var(--gold) }

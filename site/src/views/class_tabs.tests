@@ -1,0 +1,61 @@
+import test_tabs { BrowserTab, css, wait }
+import ../player { choose_class, cue, finish, headline, hold, open_game }
+
+with test_tabs
+
+fn selected(tab: BrowserTab) -> List<Text> { tab.texts(css("[role=tab][aria-selected=true]")) }
+
+test "stars are kept through a worse attempt and a reload, which opens on the next class" {
+  tab = open_game()
+  tab.click("Take the photograph")
+  wait(3.6s)
+  hold(tab, "space", 2.9s)
+  finish(tab)
+  expect selected(tab) == ["Infants ★★☆"] and tab.is_focused("On to Form I")
+  tab.click("Take it again")
+  finish(tab)
+  expect headline(tab) == "Archie is marked absent" and not tab.is_visible("On to Form I")
+  expect selected(tab) == ["Infants ★★☆"]
+  tab.reload()
+  expect selected(tab) == ["Form I ☆☆☆"]
+  expect cue(tab) == "Anika is at the circus. Asha has promised that nobody will know."
+}
+
+test "the class can't be changed in the middle of a photograph" {
+  tab = open_game()
+  choose_class(tab, "Form III")
+  tab.press("space")
+  expect cue(tab) == "You're Dot. Keep still until the light has passed."
+  tab.press("escape")
+  tab.press_in(css("[role=tab][aria-selected=true]"), "right")
+  expect selected(tab) == ["Form III ☆☆☆"] and cue(tab) == "Paused. Nobody move."
+}
+
+test "running through a red glance is caught, and still makes a print" {
+  tab = open_game()
+  choose_class(tab, "Form I")
+  tab.click("Take the photograph")
+  wait(2.95s)
+  expect tab.attribute(css("progress"), "value") == "0"
+  hold(tab, "space", 2.1s)
+  expect cue(tab) == "Caught! The camera carries on without you."
+  expect tab.attribute(css("progress"), "value") == "100"
+  finish(tab)
+  expect headline(tab) == "Caught behind the benches"
+  expect tab.texts(css(".register h3")) == ["Asha Present", "Anika Absent"]
+}
+
+test "one button is enough for triplets and a camera that doubles back" {
+  tab = open_game()
+  choose_class(tab, "Form IV")
+  tab.click("Take the photograph")
+  wait(4.7s)
+  hold(tab, "space", 4.75s)
+  wait(2.65s)
+  hold(tab, "space", 0.7s)
+  wait(1.6s)
+  hold(tab, "space", 1.95s)
+  finish(tab)
+  expect headline(tab) == "All three present!"
+  expect tab.texts(css(".register h3")) == ["Wen Present", "Wei Present", "Win Present"]
+}

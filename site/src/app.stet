@@ -1,7 +1,10 @@
+import widgets/dialog
 import widgets/tabs
+import widgets/toasts
 import ./game
 import ./keyboard
 import ./rules/print { Print }
+import ./views/album_view { Album }
 import ./views/class_tabs { ClassTabs }
 import ./views/deck { Deck }
 import ./views/print_view { PrintView }
@@ -29,7 +32,10 @@ view Page() {
           <div class="below-stage"><Deck/><Strip/></div>
         }
       </tabs.Panel>
+      <Album/>
     </main>
+    <dialog.ConfirmDialog/>
+    <toasts.ToastList/>
   </div>
 }
 

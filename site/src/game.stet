@@ -1,6 +1,7 @@
 // The attempt that's being played, and the clock that moves it on.
 import page
 import storage
+import ./album
 import ./art/cast { Cast }
 import ./controls
 import ./darkroom
@@ -98,6 +99,7 @@ action develop() {
   number = @progress.change(it => it.record(taken, outcome.stars()))
   print = Print { id: page.uuid(), number, class: taken, outcome }
   picture = await darkroom.develop(print)
+  if picture is some(file) { album.keep(print, file) }
   @phase = :finished(print, picture)
 }
 

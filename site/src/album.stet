@@ -1,0 +1,35 @@
+// Every print that has been made, kept in the browser.
+import storage
+import widgets/toasts
+import ./rules/print { Print }
+
+live records = storage.records<Print>("prints")
+
+pub live newest_first = @records.all.values().sorted_by(print => (-print.number, print.id[..]))
+
+// The picture is stored first, so that the album never lists a print that it can't show.
+pub action keep(print: Print, picture: File) {
+  queue if running
+
+  if await Storage.set_file(picture_key(print), picture) {
+    @records.set(print.id, print)
+  } else {
+    toasts.show(
+      "This browser has no room for that print in the album. You can still save it.",
+      kind: :warning,
+    )
+  }
+}
+
+pub action throw_away(print: Print) {
+  queue if running
+
+  @records.remove(print.id)
+  _ = await Storage.set_file(picture_key(print), none)
+}
+
+pub fn picture_of(print: Print) -> File? {
+  if await Storage.get_file(picture_key(print)) is :found(file) { file } else { none }
+}
+
+fn picture_key(print: Print) -> Text { "pictures/{print.id}" }

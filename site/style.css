@@ -30,6 +30,7 @@ h1, h2, h3, p { margin: 0 }
 
 .masthead { display: flex; flex-wrap: wrap; align-items: baseline; gap: 0 1rem; margin-bottom: 0.5rem }
 .masthead h1 { font-size: 1.9rem; letter-spacing: -0.01em }
+.masthead button { align-self: center; margin-inline-start: auto; background: none }
 .masthead p { color: var(--faded-ink); font-style: italic }
 
 .below-stage { display: grid; grid-template-columns: 1fr min(42%, 30rem); gap: 1rem 2rem; margin-top: 1.1rem }

@@ -1,9 +1,11 @@
+import icons { Icon }
 import widgets/dialog
 import widgets/tabs
 import widgets/toasts
 import ./game
 import ./keyboard
 import ./rules/print { Print }
+import ./speaker
 import ./views/album_view { Album }
 import ./views/class_tabs { ClassTabs }
 import ./views/deck { Deck }
@@ -21,6 +23,14 @@ view Page() {
     <header class="masthead">
       <h1>"Both Twins Present"</h1>
       <p>"One child, one slow camera, and a register to fill."</p>
+      <button
+        class="ghost icon"
+        aria-label="Sound"
+        aria-pressed={not speaker.muted.value}
+        on.click={speaker.toggle()}
+      >
+        <Icon name={if speaker.muted.value { icons.volume_x } else { icons.volume_2 }}/>
+      </button>
     </header>
     <main>
       <ClassTabs/>

@@ -89,3 +89,11 @@ fn stage_color(tab: BrowserTab, column: Int, y: Int) -> TestColor {
   scale = box.height / 480.0
   tab.color_at(picture, box.width / 2.0 + F64(column - 676) * scale, F64(y) * scale)
 }
+
+test "the sound stays off after a reload" {
+  tab = open_game()
+  expect tab.attribute("Sound", "aria-pressed") == "true"
+  tab.click("Sound")
+  tab.reload()
+  expect tab.attribute("Sound", "aria-pressed") == "false"
+}

@@ -7,10 +7,12 @@ import ./controls
 import ./darkroom
 import ./rules/attempt { Attempt }
 import ./rules/classes { Class }
+import ./rules/noises { noises }
 import ./rules/outcome { Outcome }
 import ./rules/print { Print }
 import ./rules/progress { Progress }
 import ./rules/units { ticks_per_second }
+import ./speaker
 
 pub type Phase = ready | playing | paused | hurrying | developing | finished(Print, File?)
 
@@ -60,6 +62,7 @@ pub fn resume() {
 
 fn resume_at_stage() {
   controls.let_go_of_all()
+  speaker.wake()
   @phase = :playing
   Window.focus("stage")
 }
@@ -100,12 +103,18 @@ action develop() {
   print = Print { id: page.uuid(), number, class: taken, outcome }
   picture = await darkroom.develop(print)
   if picture is some(file) { album.keep(print, file) }
+  if outcome.has(:full_register) { speaker.play(:fanfare) }
   @phase = :finished(print, picture)
 }
 
 fn tick() {
+  before = @attempt.now
   exposed = @attempt.step(if @phase == :playing { controls.held } else { none })
   if exposed is some(column) { darkroom.expose(@cast, column, @attempt.now) }
+  if @phase == :playing {
+    for noise in noises(before, @attempt, exposed) { speaker.play(noise) }
+  }
+
   if @attempt.now.is_caught { @phase = :hurrying }
 }
 

@@ -5,6 +5,7 @@ import ../rules/attempt { Attempt }
 import ../rules/camera { Aim }
 import ../rules/coach
 import ../rules/register
+import ../rules/row { Gap }
 import ../rules/sitting { Place }
 import ./backdrop { scene_height }
 import ./cast { Cast, scarlet }
@@ -16,6 +17,7 @@ const paper = "#fffaf0"
 
 pub fn draw_guides(pen: Pen, cast: Cast, attempt: Attempt, span: Span) {
   for place in cast.sitting.places { draw_place(pen, attempt, place, span) }
+  for gap in cast.sitting.spare_gaps() { draw_extra_face(pen, attempt, gap) }
   if not attempt.now.runner.is_up() {
     if not attempt.now.is_caught { draw_landing(pen, attempt) }
     draw_porthole(pen, cast, attempt)
@@ -39,6 +41,11 @@ fn draw_place(pen: Pen, attempt: Attempt, place: Place, span: Span) {
     draw_tag(pen, place.name, paper, ink, x, 112.0)
     if not attempt.now.runner.is_in(place.gap) { draw_empty_place(pen, x) }
   }
+}
+
+fn draw_extra_face(pen: Pen, attempt: Attempt, gap: Gap) {
+  if register.mark(attempt.film, gap).verdict != :present { return }
+  draw_tag(pen, "★ Who?", "#ffd75e", ink, F64(gap.center), 112.0)
 }
 
 // Each place that's out of view has its own height at the edge, so that no tag covers another.

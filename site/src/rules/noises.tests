@@ -1,0 +1,24 @@
+import ./classes { Class }
+import ./units { Side }
+
+// The control is held to the right between two ticks. Noises that go on all the time are left out.
+fn heard(class: Class, from: Int, to: Int) -> List<Noise> {
+  var attempt = Attempt(class.sitting()), all = List<Noise>()
+  while not attempt.is_over() {
+    before = attempt.now
+    exposed = attempt.step(if from <= before.tick < to { Side.right } else { none })
+    all.append(noises(before, attempt, exposed))
+  }
+
+  all.filter(noise => noise is not :clockwork | :footstep | :glimpse)
+}
+
+test "each place is announced once, and so is popping up" {
+  expect heard(:infants, 720, 1300) == [:present, :pop, :present]
+  expect heard(:infants, 0, 0) == [:present, :absent]
+  expect heard(:form_four, 0, 0).filter(noise => noise != :ahem) == [:present, :absent, :absent]
+}
+
+test "a teacher coughs before a glance, and whistles once at a catch" {
+  expect heard(:form_one, 590, 2000) == [:ahem, :present, :whistle]
+}

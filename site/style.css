@@ -24,6 +24,8 @@ html, body { background: var(--paper); color: var(--ink) }
 
 button:not(.primary, .ghost, .plain, [role="tab"]) { background: var(--card-paper); box-shadow: 0 0 0 1px #a8977a }
 
+button.ghost:hover { background: rgb(60 40 10 / 0.08) }
+
 h1, h2, h3, p { margin: 0 }
 
 .page { max-width: 1500px; margin: 0 auto; padding: 0.7rem 1.25rem 3rem; outline: none }
@@ -40,4 +42,10 @@ h1, h2, h3, p { margin: 0 }
   .page { padding-inline: 0.6rem }
   .masthead h1 { font-size: 1.45rem }
   .masthead p { display: none }
+}
+
+@media (max-height: 480px) {
+  .masthead h1 { font-size: 1.2rem }
+  .below-stage { grid-template-columns: 1fr 30%; gap: 1rem; margin-top: 0.6rem }
+  .under-way .masthead, .under-way [role="tablist"] { display: none }
 }

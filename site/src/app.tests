@@ -1,5 +1,5 @@
 import test_tabs { BrowserTab, TestColor, css, wait }
-import ./player { cue, hold, open_game }
+import ./player { choose_class, cue, finish, hold, open_game }
 
 with test_tabs
 
@@ -96,4 +96,35 @@ test "the sound stays off after a reload" {
   tab.click("Sound")
   tab.reload()
   expect tab.attribute("Sound", "aria-pressed") == "false"
+}
+
+test "hiding the tab pauses the photograph" {
+  tab = open_game()
+  tab.click("Take the photograph")
+  tab.key_down("space")
+  tab.hide()
+  wait(30s)
+  tab.show()
+  wait(1s)
+  expect cue(tab) == "Paused. Nobody move."
+}
+
+test "every screen fits a phone, and the run buttons stay put as the cue changes" {
+  tab = open_game()
+  tab.resize(360, 740)
+  choose_class(tab, "Form III")
+  expect not tab.overflows_horizontally(css("html"))
+  tab.click("Take the photograph")
+  button = tab.bounding_box("Hold to run right")
+  expect button.y + button.height < 740.0
+  hold(tab, "right", 0.5s)
+  expect cue(tab) == "Let go at Dot's place." and tab.bounding_box("Hold to run right") == button
+  expect not tab.overflows_horizontally(css("html"))
+  finish(tab)
+  expect not tab.overflows_horizontally(css("html"))
+}
+
+test "clicking about at random breaks nothing" {
+  set_time_limit(120s)
+  open_game().run_random_steps(40)
 }

@@ -121,7 +121,7 @@ fn tick() {
 // A key that's let go in another window is never reported, so the game waits for the player.
 task pause_when_away {
   loop {
-    await Window.wait_for(["blur"])
+    await Window.wait_for(["blur", "visibilitychange"])
     pause()
   }
 }

@@ -25,9 +25,9 @@ pub fn mounted(paper: HTMLCanvasElement, print: Print) -> HTMLCanvasElement {
   box(pen, "#f6eed9", -10.0, -10.0, width + 20.0, scene_height + 20.0)
   pen.draw_image(paper, 0, 0, width, scene_height)
   for line in print.outcome.lines { write_name(pen, print, line) }
-  title = "St Osyth's School  ·  {print.class.title}  ·  {print.class.year}"
+  title = "St Osyth's  ·  {print.class.title}  ·  {print.class.year}"
   label(pen, brown_ink, "italic 32px", title, width / 2.0, scene_height + 72.0)
-  label(pen, brown_ink, "italic 18px", "No. {print.number}", width - 34.0, scene_height + 78.0)
+  label(pen, brown_ink, "italic 18px", "No. {print.number}", 34.0, scene_height + 78.0)
   card
 }
 

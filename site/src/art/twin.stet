@@ -52,6 +52,9 @@ fn draw_scurrying(pen: Pen, look: Look, pace: F64, stride: F64) {
 
 // It's tall enough to show over the back row, so that the print records the disgrace.
 fn draw_dunces_cap(pen: Pen) {
-  polygon(pen, linen, [(-20.0, -15.0), (0.0, -190.0), (20.0, -15.0)])
-  label(pen, ink, "bold 24px", "D", 0.0, -42.0)
+  cone = [(-22.0, -15.0), (0.0, -215.0), (22.0, -15.0), (-22.0, -15.0)]
+  polygon(pen, linen, cone)
+  line(pen, ink, 2.0, cone)
+  oval(pen, scarlet, 0.0, -215.0, 7.0, 7.0)
+  label(pen, ink, "bold 24px", "D", 0.0, -32.0)
 }

@@ -8,4 +8,21 @@ button.run.held { background: var(--scarlet); color: white }
 
 .suspicion { gap: 0.15rem; width: 8rem; font-size: 0.85rem; color: var(--faded-ink) }
 
+progress { height: 0.6rem; background: var(--rule) }
+progress::-webkit-progress-bar { background: var(--rule) }
+
 .keys { color: var(--faded-ink) }
+
+/* Two lines are kept for the cue, so that the buttons never move out from under a thumb. */
+@media (max-width: 700px) {
+  .cue { min-height: 2.5em; font-size: 1.15rem }
+  .run { width: calc(50% - 0.5rem); height: 4rem }
+  .deck { justify-items: stretch }
+  .suspicion { flex: 1 0 6rem }
+}
+
+@media (max-height: 480px) {
+  .deck { gap: 0.3rem }
+  .cue { font-size: 1.05rem }
+  .suspicion { width: 5rem }
+}

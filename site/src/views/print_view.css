@@ -1,12 +1,13 @@
 .print-view { display: grid; grid-template-columns: minmax(20rem, 1fr) auto; gap: 1rem 2rem }
 
+/* It's the color of the mount, so that a print of any length seems to fill it. */
 .frame {
   grid-column: 1 / -1;
   height: clamp(150px, min(100svh - 385px, 42vw), 540px);
   overflow: hidden;
   border-radius: 6px;
-  background: var(--darkroom);
-  color: var(--paper);
+  background: #eadcbd;
+  box-shadow: 0 1px 6px rgb(60 40 10 / 0.35);
 }
 
 .frame p { padding: 3rem 1rem; text-align: center }

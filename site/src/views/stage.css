@@ -1,5 +1,7 @@
 .stage { overflow: hidden; border-radius: 6px; box-shadow: 0 0 0 2px var(--ink); outline: none }
 
+.paused canvas { opacity: 0.55 }
+
 /* The stage takes what height is left once the rest of the game fits in the window. */
 canvas {
   display: block;
@@ -9,4 +11,9 @@ canvas {
   touch-action: none;
   user-select: none;
   -webkit-user-select: none;
+}
+
+/* On a phone that's held sideways, the stage needs most of the window. */
+@media (max-height: 480px) {
+  canvas { height: calc(100svh - 128px) }
 }

@@ -12,7 +12,7 @@ import ../rules/coach
 const highest_pixel_ratio = 2.0
 
 pub view Stage() {
-  <div id="stage" class="stage" tabindex="-1">
+  <div id="stage" class="stage" class.paused={game.phase == :paused} tabindex="-1">
     <canvas
       key={game.class}
       role="img"

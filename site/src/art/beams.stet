@@ -35,7 +35,7 @@ fn draw_warning(pen: Pen, length: F64, progress: F64) {
 // A prefect who has begun to stoop is about to let the glance through, and that gets a warning too.
 fn draw_coming_gap(pen: Pen, lookout: Lookout, teacher: Teacher, side: Side, tick: Int) {
   now = F64(lookout.sight(teacher, side, tick))
-  soon = F64(lookout.sight(teacher, side, tick + turning_ticks))
+  soon = F64(lookout.coming_sight(teacher, side, tick))
   if soon <= now { return }
   facing(pen, teacher, side, () => {
     pen.begin_path()

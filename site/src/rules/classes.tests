@@ -1,3 +1,4 @@
+import ./lookout { turning_ticks }
 import ./pilot
 
 fn places_of(sitting: Sitting) -> List<Gap> { sitting.places.map(place => place.gap) }
@@ -39,4 +40,18 @@ test "after the first class, a player who ignores the teachers is caught" {
   unwatched = Sitting { ..sitting, lookout: Lookout {} }
   dashes = pilot.plan(unwatched, places_of(sitting)) else panic("there's time with nobody looking")
   expect pilot.play(sitting, dashes).conduct == :caught
+}
+
+test "no stretch of the lane comes into view without a second's warning" {
+  sitting = each(Class.all).sitting()
+  lookout = sitting.lookout
+  for teacher in lookout.teachers {
+    for tick in turning_ticks..sitting.camera.duration() {
+      :glancing(side) = teacher.gaze(tick) else continue
+      for earlier in tick - turning_ticks..tick by 10 {
+        expect teacher.gaze(earlier).side() == side
+        expect lookout.coming_sight(teacher, side, earlier) >= lookout.sight(teacher, side, tick)
+      }
+    }
+  }
 }

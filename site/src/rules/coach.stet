@@ -54,14 +54,14 @@ pub fn cue(attempt: Attempt) -> Cue {
   if is_risky(attempt, here, next.center) { :stay_put } else { :run(place.name) }
 }
 
-// A teacher is glancing at some of the lane between these two columns, or is turning to.
+// A teacher is glancing at some of the lane between these two columns, or is about to.
 fn is_risky(attempt: Attempt, from: Int, to: Int) -> Bool {
   lookout = attempt.sitting.lookout
   tick = attempt.now.tick
   for teacher in lookout.teachers {
     side = teacher.gaze(tick).side() else continue
     (a, b) = ((from - teacher.column) * side.sign, (to - teacher.column) * side.sign)
-    if max(a, b) >= 0 and min(a, b) < lookout.sight(teacher, side, tick) { return true }
+    if max(a, b) >= 0 and min(a, b) < lookout.coming_sight(teacher, side, tick) { return true }
   }
 
   false

@@ -43,3 +43,13 @@ test "the one button turns round when the camera doubles back" {
   play(edit attempt, 10_500)
   expect cue(attempt) == :hold_still("Wei") and way_to_run(attempt) == :left
 }
+
+test "there's a warning while a prefect is going down, before the glance gets through" {
+  var attempt = Attempt(Class.form_five.sitting())
+  play(edit attempt, 5_200)
+  expect cue(attempt) == :run("Iris")
+
+  // The first prefect starts to stoop at 5.8 seconds, and is out of the way at 6.3.
+  play(edit attempt, 5_400)
+  expect cue(attempt) == :stay_put
+}

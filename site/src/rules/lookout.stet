@@ -70,6 +70,11 @@ pub fn Lookout.sight(self, teacher: Teacher, side: Side, tick: Size) -> Int {
   length
 }
 
+// How far the teacher can see now or will in a moment, when a stooping prefect is out of the way.
+pub fn Lookout.coming_sight(self, teacher: Teacher, side: Side, tick: Size) -> Int {
+  max(@sight(teacher, side, tick), @sight(teacher, side, tick + turning_ticks))
+}
+
 pub fn Lookout.sees(self, teacher: Teacher, runner: Runner, tick: Size) -> Bool {
   // Teachers cannot see through other children.
   claim if is_hidden(self, teacher, runner.x, tick) { not result }

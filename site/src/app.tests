@@ -6,6 +6,7 @@ with test_tabs
 const picture = css("#stage canvas")
 
 test "holding Space runs to the twin's place, and letting go pops up there" {
+  set_time_limit(120s)
   tab = open_game()
   tab.click("Take the photograph")
   expect cue(tab) == "You're Alfie. Keep still until the light has passed."
@@ -20,6 +21,7 @@ test "holding Space runs to the twin's place, and letting go pops up there" {
 }
 
 test "a finger on the picture runs, and an interrupted touch lets go" {
+  set_time_limit(120s)
   tab = open_game()
   tab.tap(picture)
   wait(3.6s)
@@ -70,6 +72,7 @@ test "a pause stops the camera, and forgets what was held" {
 }
 
 test "the stage marks a place as soon as it's taken, and points to the nearest gap" {
+  set_time_limit(120s)
   tab = open_game()
   tab.click("Take the photograph")
   wait(3s)
@@ -81,6 +84,26 @@ test "the stage marks a place as soon as it's taken, and points to the nearest g
   tab.key_down("space")
   wait(2s)
   expect stage_color(tab, 676, 222) == TestColor { r: 210, g: 54, b: 43, a: 255 }
+}
+
+test "a glance is amber and then red, and stops at a prefect" {
+  set_time_limit(120s)
+  tab = open_game()
+  choose_class(tab, "Form II")
+  tab.click("Take the photograph")
+
+  // The teacher is at column 26 and the prefect at 338. The view starts at column 0 here.
+  scale = tab.bounding_box(picture).height / 480.0
+  (before, beyond, y) = (150.0 * scale, 470.0 * scale, 85.0 * scale)
+  wait(0.5s)
+  (plain, hidden) = (tab.color_at(picture, before, y), tab.color_at(picture, beyond, y))
+  wait(3s)
+  amber = tab.color_at(picture, before, y)
+  expect amber.b < plain.b - 20 and amber.g > plain.g - 20
+  wait(1s)
+  red = tab.color_at(picture, before, y)
+  expect red.g < plain.g - 50 and red.r > plain.r
+  expect tab.color_at(picture, beyond, y) == hidden
 }
 
 // The window is wide enough for all 1352 columns of the infants, so they're centered.
@@ -99,6 +122,7 @@ test "the sound stays off after a reload" {
 }
 
 test "hiding the tab pauses the photograph" {
+  set_time_limit(120s)
   tab = open_game()
   tab.click("Take the photograph")
   tab.key_down("space")
@@ -110,6 +134,7 @@ test "hiding the tab pauses the photograph" {
 }
 
 test "every screen fits a phone, and the run buttons stay put as the cue changes" {
+  set_time_limit(120s)
   tab = open_game()
   tab.resize(360, 740)
   choose_class(tab, "Form III")

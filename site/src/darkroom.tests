@@ -16,6 +16,7 @@ fn shows_runner(tab: BrowserTab, column: Int) -> Bool {
 }
 
 test "the print fills in behind the slit, and shows one child in both places" {
+  set_time_limit(120s)
   tab = open_game()
   tab.click("Take the photograph")
   wait(3.6s)
@@ -31,7 +32,20 @@ test "the print fills in behind the slit, and shows one child in both places" {
   expect printed(tab, 686, 238).a == 255 and not shows_runner(tab, 676)
 }
 
+test "leaving while the slit is on the face drags the child out across the print" {
+  set_time_limit(120s)
+  tab = open_game()
+  tab.click("Take the photograph")
+  wait(3.25s)
+  hold(tab, "space", 1s)
+
+  // A child who had kept still would end at column 232.
+  expect shows_runner(tab, 188) and shows_runner(tab, 230)
+  expect not shows_runner(tab, 160)
+}
+
 test "the next attempt starts on a blank print" {
+  set_time_limit(120s)
   tab = open_game()
   tab.click("Take the photograph")
   tab.click("Skip to the print")

@@ -50,6 +50,10 @@ pub fn Outcome.has(self, star: Star) -> Bool {
     @conduct != :caught and every line in @lines { line.mark.verdict == :present }
   }
 
+  claim if star == :full_register and not result {
+    @conduct == :caught or any line in @lines { line.mark.verdict != :present }
+  }
+
   is_pass = @conduct != :caught and @lines.all(line => line.mark.verdict == :present)
   match star {
     :full_register => is_pass

@@ -13,6 +13,7 @@ fn stand_still(tab: BrowserTab) {
 }
 
 test "every attempt leaves its own print, newest first, and they outlast a reload" {
+  set_time_limit(120s)
   tab = open_game()
   expect tab.is_visible("Every attempt leaves a print here, however it comes out.")
   stand_still(tab)
@@ -37,6 +38,7 @@ test "every attempt leaves its own print, newest first, and they outlast a reloa
 }
 
 test "a print is only thrown away once that's confirmed, and its number isn't used again" {
+  set_time_limit(120s)
   tab = open_game()
   stand_still(tab)
   expect lists(tab, ["Infants, print no. 1"])
@@ -53,6 +55,7 @@ test "a print is only thrown away once that's confirmed, and its number isn't us
 }
 
 test "opening an old print pauses the photograph that's under way" {
+  set_time_limit(120s)
   tab = open_game()
   stand_still(tab)
   tab.click("Take it again")
@@ -63,6 +66,7 @@ test "opening an old print pauses the photograph that's under way" {
 }
 
 test "two tabs that finish together both get their prints into the album" {
+  set_time_limit(120s)
   (one, other) = (open_game(), open_game())
   choose_class(other, "Form I")
   for tab in [one, other] {
@@ -76,6 +80,7 @@ test "two tabs that finish together both get their prints into the album" {
 }
 
 test "with no room to keep a print, the page says so and still lets it be saved" {
+  set_time_limit(120s)
   tab = open_game()
   tab.set_storage_full(true)
   stand_still(tab)

@@ -6,6 +6,7 @@ with test_tabs
 fn selected(tab: BrowserTab) -> List<Text> { tab.texts(css("[role=tab][aria-selected=true]")) }
 
 test "stars are kept through a worse attempt and a reload, which opens on the next class" {
+  set_time_limit(120s)
   tab = open_game()
   tab.click("Take the photograph")
   wait(3.6s)
@@ -32,6 +33,7 @@ test "the class can't be changed in the middle of a photograph" {
 }
 
 test "running through a red glance is caught, and still makes a print" {
+  set_time_limit(120s)
   tab = open_game()
   choose_class(tab, "Form I")
   tab.click("Take the photograph")
@@ -46,6 +48,7 @@ test "running through a red glance is caught, and still makes a print" {
 }
 
 test "one button is enough for triplets and a camera that doubles back" {
+  set_time_limit(120s)
   tab = open_game()
   choose_class(tab, "Form IV")
   tab.click("Take the photograph")

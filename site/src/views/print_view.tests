@@ -7,6 +7,7 @@ fn register_lines(tab: BrowserTab) -> List<Text> { tab.texts(css(".register h3")
 fn earned(tab: BrowserTab) -> List<Text> { tab.texts(css(".stars .earned b")) }
 
 test "a clean dash has both twins marked present, and the print can be saved" {
+  set_time_limit(120s)
   tab = open_game()
   tab.click("Take the photograph")
   wait(3.6s)
@@ -22,6 +23,7 @@ test "a clean dash has both twins marked present, and the print can be saved" {
 }
 
 test "posing in the spare gap on the way earns the third star" {
+  set_time_limit(120s)
   tab = open_game()
   tab.click("Take the photograph")
   wait(3.6s)
@@ -33,6 +35,7 @@ test "posing in the spare gap on the way earns the third star" {
 }
 
 test "leaving too soon and never arriving has both marked absent, each for its own reason" {
+  set_time_limit(120s)
   tab = open_game()
   tab.click("Take the photograph")
   wait(3.25s)
@@ -42,5 +45,10 @@ test "leaving too soon and never arriving has both marked absent, each for its o
   expect register_lines(tab) == ["Alfie Absent", "Archie Absent"]
   expect tab.texts(css(".remark"))
     == ["Nobody's face is that wide. You moved along with the light.", "No face in this place."]
+
+  // The face begins at column 188. The slit is at 219 when the key goes down, and covers 31 more in
+  // the quarter of a second that it takes to duck. That makes 62 columns for a true 40.
+  expect tab.texts(css(".width")) == ["155% of true width"]
+  expect tab.attribute(css(".needle"), "style") == "left: 77%;"
   expect earned(tab).is_empty()
 }

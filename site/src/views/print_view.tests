@@ -17,6 +17,12 @@ test "a clean dash has both twins marked present, and the print can be saved" {
   expect register_lines(tab) == ["Alfie Present", "Archie Present"]
   expect tab.texts(css(".width")) == ["100% of true width", "100% of true width"]
   expect earned(tab) == ["Full register", "Never seen"]
+
+  // Archie is at column 1144, and the mount adds 36 columns at each end of the 1352.
+  frame = tab.bounding_boxes(css(".close-up"))[1]
+  picture = tab.bounding_boxes(css(".close-up img"))[1]
+  expect (picture.x + picture.width * 1180.0 / 1424.0 - frame.x - frame.width / 2.0).abs() < 1.0
+
   tab.click("Save")
   [file] = tab.downloads() else panic("there's one download")
   expect file.name == "both-twins-present-1.jpg" and file.body.be16(0) == 0xffd8

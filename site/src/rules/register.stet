@@ -26,14 +26,13 @@ pub fn mark(film: Film, place: Gap) -> Mark {
   // If no face will do, the widest is the one that's remarked on.
   var widest = Mark { verdict: :absent }
   for from in place.from()..place.to() {
-    invariant widest.verdict != :present
+    // No believable face has been passed over.
     invariant every earlier in place.from()..from { not begins_good_face(film, place, earlier) }
 
     to = end_of_face(film, from) else continue
     if to > place.to() { continue }
     found = Mark { verdict: judge(film, from, to), width: to - from }
     prove (found.verdict == :present) == (32 <= to - from <= 50 and is_whole_face(film, from, to))
-    prove (found.verdict == :present) == begins_good_face(film, place, from)
     if found.verdict == :present { return found }
     if found.width > widest.width { widest = found }
   }

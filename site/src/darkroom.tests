@@ -23,6 +23,9 @@ test "the print fills in behind the slit, and shows one child in both places" {
 
   // The slit sets off at 1.5 seconds, and covers 125 columns in each.
   expect printed(tab, 245, 100).a == 255 and printed(tab, 275, 100).a == 0
+
+  // The slit is partway across a child, and the rest of that child hasn't been printed yet.
+  expect printed(tab, 274, 220).a == 0
   expect shows_runner(tab, 208)
   hold(tab, "space", 2.9s)
   wait(4.5s)

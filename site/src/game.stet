@@ -28,9 +28,6 @@ pub var class = Class.infants
 pub var phase = Phase.ready
 pub var attempt = Attempt(Class.infants.sitting())
 
-// Each attempt gets a blank canvas, which is keyed by this.
-pub var films_loaded = 0
-
 pub live cast = Cast(@class)
 
 pub live is_under_way = @phase is not :ready | :finished(_, _)
@@ -42,18 +39,13 @@ pub fn choose(next: Class) {
   if @is_under_way { return }
   @class = next
   @phase = :ready
-  load_film()
+  @attempt = Attempt(@cast.sitting)
 }
 
 pub fn start() {
   if @is_under_way { return }
-  load_film()
-  resume_at_stage()
-}
-
-fn load_film() {
   @attempt = Attempt(@cast.sitting)
-  @films_loaded += 1
+  resume_at_stage()
 }
 
 pub fn resume() {

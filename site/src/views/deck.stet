@@ -26,7 +26,7 @@ view Briefing() {
     </button>
     <p class="keys">
       <b>"Hold"</b> " "
-      <span class="wide-only"><kbd>"Space"</kbd> ", an arrow key or "</span>
+      <span class="wide-only"><kbd>"Space"</kbd> <kbd>"←"</kbd> <kbd>"→"</kbd> " or "</span>
       "the picture to run. "
       <b>"Let go"</b>
       " to pop up."

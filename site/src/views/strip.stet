@@ -1,4 +1,5 @@
 // The print so far. What's still blank shows the camera's route, so it's a map of the class too.
+// A finished print takes this view's place, so each attempt gets a new canvas.
 import browser
 import ../art/backdrop { scene_height }
 import ../art/printing { pixels_per_column }
@@ -32,7 +33,6 @@ pub view Strip() {
       }
       <canvas
         id="print"
-        key={game.films_loaded}
         width={@width * pixels_per_column}
         height={scene_height.to_int_clamped() * pixels_per_column}
         role="img"

@@ -133,6 +133,26 @@ test "hiding the tab pauses the photograph" {
   expect cue(tab) == "Paused. Nobody move."
 }
 
+// Tabbing past the last control takes the focus out of the window, and leaves the page in view.
+test "leaving the window pauses the photograph, every time, and forgets what was held" {
+  set_time_limit(120s)
+  tab = open_game()
+  tab.click("Take the photograph")
+  for key in ["right", "left"] {
+    tab.key_down(key)
+    expect tab.count(css(".run.held")) == 1
+    tab.press_in("Pause", "tab")
+    expect tab.is_focused("Skip to the print") and cue(tab) != "Paused. Nobody move."
+    tab.press("tab")
+    wait(10s)
+    expect cue(tab) == "Paused. Nobody move."
+    tab.click("Carry on")
+    wait(0.5s)
+    expect cue(tab) == "You're Alfie. Keep still until the light has passed."
+    expect tab.count(css(".run.held")) == 0
+  }
+}
+
 test "every screen fits a phone, and the run buttons stay put as the cue changes" {
   set_time_limit(120s)
   tab = open_game()

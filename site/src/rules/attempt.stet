@@ -1,7 +1,7 @@
 // One attempt at a photograph, which moves on a tick at a time.
 import ./camera { Aim }
 import ./film { Film, Instant }
-import ./lookout { is_hidden }
+import ./lookout { is_in_view }
 import ./runner { Runner }
 import ./sitting { Sitting }
 import ./units { Side }
@@ -23,7 +23,13 @@ pub type Attempt {
   }
   claim @now.is_caught == (@ticks_seen >= patience)
 
+  // No glimpse is ever forgotten, so nothing can give "Never seen" to a child who was seen.
+  claim every method { @ticks_seen >= old @ticks_seen }
+
 pub fn Attempt.new(sitting: Sitting) -> Attempt {
+  claim identical(result.sitting, sitting) and result.now.tick == 0 and result.ticks_seen == 0
+  claim result.now.runner.is_in(sitting.places[0].gap)
+
   now = Instant { tick: 0, runner: Runner.standing_in(sitting.places[0].gap) }
   Attempt { sitting, now, film: Film(sitting.row.width) }
 }
@@ -47,12 +53,13 @@ pub fn Attempt.step(edit self, held: Side?) -> Int? {
     @film.at(column) == if result == some(column) { some(@now) } else { (old @film).at(column) }
   }
 
-  // Nobody is ever blamed for running where a child hides them from every teacher, or for standing.
-  claim @ticks_seen == old @ticks_seen or any teacher in @sitting.lookout.teachers {
-    not @now.runner.is_up() and not is_hidden(@sitting.lookout, teacher, @now.runner.x, @now.tick)
+  // Suspicion goes up by one for each tick in a teacher's view until the runner is caught, and
+  // never changes otherwise.
+  claim if not old @now.is_caught and is_in_view(@sitting.lookout, @now.runner, @now.tick) {
+    @ticks_seen == old @ticks_seen + 1
+  } else {
+    @ticks_seen == old @ticks_seen
   }
-
-  claim if @is_watched() and not old @now.is_caught { @ticks_seen == old @ticks_seen + 1 }
 
   tick = @now.tick + 1
   runner = @moved_runner(held)

@@ -1,6 +1,6 @@
 import ./camera { Camera }
 import ./lookout { Lookout, Prefect, Teacher }
-import ./outcome { Outcome }
+import ./outcome { Conduct, Outcome }
 import ./register
 import ./row { Gap, Row }
 import ./sitting { Place }
@@ -68,6 +68,26 @@ test "a runner who is caught goes no further, and the camera carries on" {
   expect attempt.verdicts() == [:present, :absent]
   expect 50_000 < attempt.now.runner.x < 52_000
   expect attempt.film.is_exposed(0, 1000)
+}
+
+// This teacher can see the whole row, and glances from tick 350 for this many ticks.
+fn glancer(ticks: Size) -> Teacher {
+  Teacher { column: 990, reach: 990, sides: [:left], delay: 150, glance: ticks, rest: 5000 }
+}
+
+test "a glimpse isn't forgotten during the long run that follows it" {
+  var attempt = twins(lookout: Lookout { teachers: [glancer(1)] })
+  attempt.dash(250, 480)
+  expect attempt.verdicts() == [:present, :present] and attempt.ticks_seen == 1
+  expect Outcome.of(attempt).conduct == :glimpsed
+}
+
+test "glimpses add up to a catch at 0.35 seconds, and two teachers at once count as one" {
+  (second, conduct) = each((34, Conduct.glimpsed), (35, Conduct.caught))
+  later = Teacher { ..glancer(second), delay: 300 }
+  var attempt = twins(lookout: Lookout { teachers: [glancer(35), glancer(35), later] })
+  attempt.dash(250, 480)
+  expect attempt.ticks_seen == 35 + second and Outcome.of(attempt).conduct == conduct
 }
 
 test "the same dash goes unseen behind a prefect" {

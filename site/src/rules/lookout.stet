@@ -26,6 +26,8 @@ pub data Teacher {
 }
 
 pub fn Teacher.gaze(self, tick: Size) -> Gaze {
+  claim if result.side() is some(side) { @sides.has(side) and tick >= @delay }
+
   if tick < @delay or @sides.is_empty() { return :ahead }
 
   period = turning_ticks + @glance + @rest
@@ -45,7 +47,13 @@ pub fn Prefect.stoop(self, tick: Size) -> Int {
 }
 
 // A prefect is in the way until they're all the way down, which gives the player some warning.
-pub fn Prefect.is_in_the_way(self, tick: Size) -> Bool { @stoop(tick) < 100 }
+pub fn Prefect.is_in_the_way(self, tick: Size) -> Bool {
+  // A prefect is only out of the way from half a second after they bend until half a second before
+  // they're upright, so one who never bends is always in it.
+  claim result == not (@standing + 100 <= tick % (@standing + @bent) <= @standing + @bent - 100)
+
+  @stoop(tick) < 100
+}
 
 pub data Lookout { teachers: List<Teacher> = [], prefects: List<Prefect> = [] }
 
@@ -80,12 +88,8 @@ pub fn Lookout.sees(self, teacher: Teacher, runner: Runner, tick: Size) -> Bool 
   claim if is_hidden(self, teacher, runner.x, tick) { not result }
 
   // Otherwise they see anyone who is down in the lane, on the side that they face, within reach.
-  spec offset = runner.x - teacher.column * grains_per_column
-  spec is_facing = (offset >= 0 and teacher.gaze(tick) == :glancing(:right))
-    or (offset <= 0 and teacher.gaze(tick) == :glancing(:left))
   claim if not is_hidden(self, teacher, runner.x, tick) {
-    result
-      == (is_facing and offset.abs() < teacher.reach * grains_per_column and not runner.is_up())
+    result == is_in_glance(teacher, runner, tick)
   }
 
   :glancing(side) = teacher.gaze(tick) else return false
@@ -94,11 +98,37 @@ pub fn Lookout.sees(self, teacher: Teacher, runner: Runner, tick: Size) -> Bool 
 }
 
 pub fn Lookout.is_watching(self, runner: Runner, tick: Size) -> Bool {
+  claim result == is_in_view(self, runner, tick)
+
   @teachers.any(teacher => @sees(teacher, runner, tick))
 }
 
+// No glance comes without a warning. All through the second before, the teacher is turning that way
+// or is already looking.
+pub proof fn glances_are_signaled(teacher: Teacher, side: Side, earlier: Size, tick: Size) {
+  require teacher.gaze(tick) == :glancing(side) and tick - ticks_per_second <= earlier <= tick
+  claim teacher.gaze(earlier).side() == side
+}
+
+// The rest of this file states the rule a second time, for the claims here and in attempt.stet.
+
+// Some teacher's glance falls on the runner, with no child in between.
+pub spec fn is_in_view(lookout: Lookout, runner: Runner, tick: Size) -> Bool {
+  any teacher in lookout.teachers {
+    is_in_glance(teacher, runner, tick) and not is_hidden(lookout, teacher, runner.x, tick)
+  }
+}
+
+// The runner is down in the lane, on the side that the teacher is glancing at, and within reach.
+spec fn is_in_glance(teacher: Teacher, runner: Runner, tick: Size) -> Bool {
+  offset = runner.x - teacher.column * grains_per_column
+  is_facing = (offset >= 0 and teacher.gaze(tick) == :glancing(:right))
+    or (offset <= 0 and teacher.gaze(tick) == :glancing(:left))
+  is_facing and offset.abs() < teacher.reach * grains_per_column and not runner.is_up()
+}
+
 // A child stands somewhere between the teacher and x.
-pub spec fn is_hidden(lookout: Lookout, teacher: Teacher, x: Int, tick: Size) -> Bool {
+spec fn is_hidden(lookout: Lookout, teacher: Teacher, x: Int, tick: Size) -> Bool {
   eye = teacher.column * grains_per_column
   any prefect in lookout.prefects {
     prefect.is_in_the_way(tick) and min(eye, x) <= prefect.column * grains_per_column <= max(eye, x)

@@ -1,7 +1,7 @@
 // What a finished attempt comes to: the register, and up to three stars.
 import json { Json }
 import ./attempt { Attempt }
-import ./register { Mark }
+import ./register { Mark, has_believable_face }
 
 pub table Star  | title: Str      | hint: Str {
   full_register | "Full register" | "Have everyone marked present, without being caught."
@@ -26,7 +26,10 @@ pub fn Outcome.of(attempt: Attempt) -> Outcome {
     line.name == places[i].name and line.mark == register.mark(attempt.film, places[i].gap)
   }
 
+  claim every i, line in result.lines { line.column == places[i].gap.center }
   claim (result.conduct == :caught) == attempt.now.is_caught
+  claim (result.conduct == :unseen) == (attempt.ticks_seen == 0)
+  claim (result.extra_faces > 0) == has_extra_face(attempt)
 
   film = attempt.film
   lines = attempt.sitting.places.map(place => Line {
@@ -54,6 +57,13 @@ pub fn Outcome.has(self, star: Star) -> Bool {
     @conduct == :caught or any line in @lines { line.mark.verdict != :present }
   }
 
+  claim if star != :full_register {
+    result
+      == (@conduct != :caught
+        and (every line in @lines { line.mark.verdict == :present })
+        and if star == :never_seen { @conduct == :unseen } else { @extra_faces > 0 })
+  }
+
   is_pass = @conduct != :caught and @lines.all(line => line.mark.verdict == :present)
   match star {
     :full_register => is_pass
@@ -62,4 +72,26 @@ pub fn Outcome.has(self, star: Star) -> Bool {
   }
 }
 
-pub fn Outcome.stars(self) -> Int { Star.all.count(star => @has(star)) }
+pub fn Outcome.stars(self) -> Int {
+  claim result == [@has(:full_register), @has(:never_seen), @has(:one_too_many)].count(has => has)
+
+  Star.all.count(star => @has(star))
+}
+
+// What earns each star, from the film and the teachers' glimpses alone.
+pub proof fn stars_are_earned(attempt: Attempt) {
+  spec outcome = Outcome.of(attempt)
+  spec is_pass = not attempt.now.is_caught
+    and every place in attempt.sitting.places { has_believable_face(attempt.film, place.gap) }
+  claim outcome.has(:full_register) == is_pass
+  claim outcome.has(:never_seen) == (is_pass and attempt.ticks_seen == 0)
+  claim outcome.has(:one_too_many) == (is_pass and has_extra_face(attempt))
+}
+
+// There's a believable face in a gap that's nobody's place.
+spec fn has_extra_face(attempt: Attempt) -> Bool {
+  any gap in attempt.sitting.row.gaps {
+    has_believable_face(attempt.film, gap)
+      and every place in attempt.sitting.places { place.gap != gap }
+  }
+}

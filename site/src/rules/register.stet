@@ -73,7 +73,7 @@ fn part_of_face(film: Film, column: Int) -> Int? {
 
 // The rest of this file states the rule a second time, with its own numbers, for the claim above.
 
-spec fn has_believable_face(film: Film, place: Gap) -> Bool {
+pub spec fn has_believable_face(film: Film, place: Gap) -> Bool {
   any from in place.from()..place.to() { begins_good_face(film, place, from) }
 }
 

@@ -23,6 +23,15 @@ pub fn mark(film: Film, place: Gap) -> Mark {
   claim (result.verdict == :present) == has_believable_face(film, place)
   claim if result.verdict == :present { 32 <= result.width <= 50 }
 
+  // "No face in this place" is true, and any other verdict describes a face that's really there.
+  claim if result.verdict == :absent {
+    result.width == 0 and every from in place.from()..place.to() {
+      every to in from + 1..=place.to() { not is_unbroken(film, from, to) }
+    }
+  } else {
+    any from in place.from()..=place.to() - result.width { describes(result, film, from) }
+  }
+
   // If no face will do, the widest is the one that's remarked on.
   var widest = Mark { verdict: :absent }
   for from in place.from()..place.to() {
@@ -71,7 +80,7 @@ fn part_of_face(film: Film, column: Int) -> Int? {
   if runner.is_up() and -half <= part < half { part } else { none }
 }
 
-// The rest of this file states the rule a second time, with its own numbers, for the claim above.
+// The rest of this file states the rule a second time, with its own numbers, for the claims above.
 
 pub spec fn has_believable_face(film: Film, place: Gap) -> Bool {
   any from in place.from()..place.to() { begins_good_face(film, place, from) }
@@ -81,12 +90,31 @@ spec fn begins_good_face(film: Film, place: Gap, from: Int) -> Bool {
   any to in from + 32..=from + 50 { to <= place.to() and is_whole_face(film, from, to) }
 }
 
-// These columns, and neither of their neighbors, show the face, and both of its eyes are in them.
+// The mark gives the width of the face that begins at this column, and the right verdict on it.
+spec fn describes(mark: Mark, film: Film, from: Int) -> Bool {
+  to = from + mark.width
+  is_unbroken(film, from, to) and match mark.verdict {
+    :present => 32 <= mark.width <= 50 and has_both_eyes(film, from, to)
+    :half_a_face => 32 <= mark.width <= 50 and not has_both_eyes(film, from, to)
+    :too_wide => mark.width > 50
+    :too_narrow => 0 < mark.width < 32
+    :absent => false
+  }
+}
+
 spec fn is_whole_face(film: Film, from: Int, to: Int) -> Bool {
+  is_unbroken(film, from, to) and has_both_eyes(film, from, to)
+}
+
+// These columns, and neither of their neighbors, show the face.
+spec fn is_unbroken(film: Film, from: Int, to: Int) -> Bool {
   (every column in from..to { shows(film, column, -2000, 2000) })
     and not shows(film, from - 1, -2000, 2000)
     and not shows(film, to, -2000, 2000)
-    and (any column in from..to { shows(film, column, -2000, -799) })
+}
+
+spec fn has_both_eyes(film: Film, from: Int, to: Int) -> Bool {
+  (any column in from..to { shows(film, column, -2000, -799) })
     and (any column in from..to { shows(film, column, 800, 2000) })
 }
 

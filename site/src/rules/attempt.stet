@@ -2,9 +2,9 @@
 import ./camera { Aim }
 import ./film { Film, Instant }
 import ./lookout { is_in_view }
-import ./runner { Runner }
+import ./runner { Runner, holds_face }
 import ./sitting { Sitting }
-import ./units { Side }
+import ./units { Side, grains_per_column }
 
 // Glimpses add up, and the runner is caught once they come to this many ticks.
 pub const patience = 70
@@ -21,6 +21,27 @@ pub type Attempt {
       @sitting.camera.aim(instant.tick) == Aim { column, is_open: true }
     }
   }
+
+  // No column is missed: each one that the open slit has been on is exposed.
+  claim every tick in 1..=@now.tick {
+    aim = @sitting.camera.aim(tick)
+    if aim.is_open and 0 <= aim.column < @sitting.row.width { @film.at(aim.column) is not none }
+  }
+  claim @film.columns.size == @sitting.row.width
+
+  // No method, even one that's added later, changes a column that has been exposed.
+  claim every method {
+    every column: Int {
+      (old @film).at(column) is none or @film.at(column) == (old @film).at(column)
+    }
+  }
+
+  // Wherever the player steers, the runner stays in the row, and is only ever up inside a gap.
+  claim 0 <= @now.runner.x <= @sitting.row.width * grains_per_column
+  claim if @now.runner.is_up() {
+    not @now.is_caught and any gap in @sitting.row.gaps { holds_face(gap, @now.runner) }
+  }
+
   claim @now.is_caught == (@ticks_seen >= patience)
 
   // No glimpse is ever forgotten, so nothing can give "Never seen" to a child who was seen.
@@ -51,6 +72,16 @@ pub fn Attempt.step(edit self, held: Side?) -> Int? {
   claim result == if aimed.is_open and is_blank { some(aimed.column) } else { none }
   claim every column: Int {
     @film.at(column) == if result == some(column) { some(@now) } else { (old @film).at(column) }
+  }
+
+  // Holding runs that way, and letting go makes for the nearest gap. A caught runner stays put.
+  spec before = old @now.runner
+  claim if old @now.is_caught {
+    @now.runner.x == before.x
+  } else if held is some(side) {
+    @now.runner == before.after_running(@sitting.row, side)
+  } else {
+    @now.runner == before.after_letting_go(@sitting.row)
   }
 
   // Suspicion goes up by one for each tick in a teacher's view until the runner is caught, and

@@ -13,7 +13,11 @@ pub fn Gap.to(self) -> Int { @center + gap_width / 2 }
 pub fn Gap.overlaps(self, other: Gap) -> Bool { @from() < other.to() and other.from() < @to() }
 
 // How far the middle of the gap is from x. Both are in grains.
-pub fn Gap.distance(self, x: Int) -> Int { (@center * grains_per_column - x).abs() }
+pub fn Gap.distance(self, x: Int) -> Int {
+  claim result == max(x - @center * 100, @center * 100 - x)
+
+  (@center * grains_per_column - x).abs()
+}
 
 pub data Row { width: Size, gaps: List<Gap> }
   where gaps.size > 0 and every gap in gaps { 0 <= gap.from() and gap.to() <= width }

@@ -34,6 +34,12 @@ pub fn Runner.after_running(self, row: Row, side: Side) -> Runner {
   claim 0 <= result.x <= row.width * grains_per_column
   claim if 0 <= @x <= row.width * grains_per_column { (result.x - @x).abs() <= top_speed }
   claim result.lift < @lift or result.lift == 0
+
+  // Unless they're still turning round, they gain ground toward that side as far as the row's end.
+  claim if @speed * side.sign >= 0 and 0 < @x < row.width * grains_per_column {
+    (result.x - @x) * side.sign > 0
+  }
+
   claim if result.is_up() {
     any gap in row.gaps { holds_face(gap, result) }
   }
@@ -67,7 +73,7 @@ pub fn Runner.after_freezing(self) -> Runner { Runner { x: @x, lift: max(@lift -
 fn headroom(distance: Int) -> Lift { ((elbow_room - distance) / 32).clamp(0, full_lift) }
 
 // The face is inside the gap from cheek to cheek, so no neighbor hides any of it.
-spec fn holds_face(gap: Gap, runner: Runner) -> Bool {
+pub spec fn holds_face(gap: Gap, runner: Runner) -> Bool {
   half = units.face_width * grains_per_column / 2
   gap.from() * grains_per_column <= runner.x - half
     and runner.x + half <= gap.to() * grains_per_column

@@ -2,7 +2,11 @@ import icons { Icon }
 import widgets/dialog
 import widgets/tabs
 import widgets/toasts
+import ./album
+import ./art/printing
+import ./darkroom
 import ./game
+import ./rules/attempt { Attempt }
 import ./keyboard
 import ./rules/print { Print }
 import ./speaker
@@ -12,6 +16,16 @@ import ./views/deck { Deck }
 import ./views/print_view { PrintView }
 import ./views/stage { Stage }
 import ./views/strip { Strip }
+
+// Every picture is mounted with the register of the attempt that has just been played, and the
+// album keeps each print with its own picture.
+claim before darkroom.develop(print) { game.record_print returned print }
+claim before album.keep(print, picture) { darkroom.develop(print) returned some(picture) }
+
+// Nothing but `tick`, which has claims of its own, moves an attempt on or draws on the print.
+claim never uses Attempt.step except [game.tick]
+claim never uses darkroom.expose except [game.tick]
+claim never uses printing.print_column except [darkroom.expose]
 
 view Page() {
   <div

@@ -32,6 +32,13 @@ pub live cast = Cast(@class)
 
 pub live is_under_way = @phase is not :ready | :finished(_, _)
 
+// The attempt is at the class that's chosen, and the print on show is that attempt's.
+tested claim @attempt.sitting == @class.sitting()
+
+tested claim if @phase is :finished(print, _) {
+  @attempt.is_over() and print.class == @class and print.outcome == Outcome.of(@attempt)
+}
+
 task open_where_left_off { choose(@progress.value.class_to_try()) }
 
 // An attempt that's under way has to make its print first.
@@ -90,16 +97,31 @@ action develop() {
   skip if running
 
   @phase = :developing
-  (taken, outcome) = (@class, Outcome.of(@attempt))
-  number = @progress.change(it => it.record(taken, outcome.stars()))
-  print = Print { id: page.uuid(), number, class: taken, outcome }
+  print = record_print()
   picture = await darkroom.develop(print)
   if picture is some(file) { album.keep(print, file) }
-  if outcome.has(:full_register) { speaker.play(:fanfare) }
+  if print.outcome.has(:full_register) { speaker.play(:fanfare) }
   @phase = :finished(print, picture)
 }
 
+// Takes the register, and remembers the stars.
+fn record_print() -> Print {
+  claim result.class == old @class and result.outcome == Outcome.of(old @attempt)
+
+  (taken, outcome) = (@class, Outcome.of(@attempt))
+  number = @progress.change(it => it.record(taken, outcome.stars()))
+  Print { id: page.uuid(), number, class: taken, outcome }
+}
+
 fn tick() {
+  // A column is printed exactly when the film takes it, and from the instant that the film holds.
+  claim after Attempt.step returned some(column) { darkroom.expose(column: column) called }
+  claim before darkroom.expose(_, column, instant) {
+    last Attempt.step returned some(column) and @attempt.film.at(column) == instant
+  }
+
+  claim darkroom.expose.calls.size <= 1
+
   before = @attempt.now
   exposed = @attempt.step(if @phase == :playing { controls.held } else { none })
   if exposed is some(column) { darkroom.expose(@cast, column, @attempt.now) }

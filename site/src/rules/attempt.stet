@@ -1,9 +1,10 @@
 // One attempt at a photograph, which moves on a tick at a time.
-import ./camera { Aim }
+import ./camera { Aim, Camera }
 import ./film { Film, Instant }
-import ./lookout { is_in_view }
+import ./lookout { Lookout, is_in_view }
+import ./row { Gap, Row }
 import ./runner { Runner, holds_face }
-import ./sitting { Sitting }
+import ./sitting { Place, Sitting }
 import ./units { Side, grains_per_column }
 
 // Glimpses add up, and the runner is caught once they come to this many ticks.
@@ -16,7 +17,7 @@ pub type Attempt {
   pub readonly ticks_seen: Size = 0,
 }
   // Whatever is in a column is from an instant when the slit was open on that very column.
-  claim every column: Int {
+  claim every column in 0..@film.columns.size {
     if @film.at(column) is some(instant) {
       @sitting.camera.aim(instant.tick) == Aim { column, is_open: true }
     }
@@ -104,4 +105,15 @@ fn Attempt.moved_runner(self, held: Side?) -> Runner {
   if @now.is_caught { return @now.runner.after_freezing() }
   side = held else return @now.runner.after_letting_go(@sitting.row)
   @now.runner.after_running(@sitting.row, side)
+}
+
+// The prover has to be shown one attempt before it will take a claim about the page's own.
+pub spec fn example_attempt() -> Attempt {
+  gaps = [Gap { center: 52 }, Gap { center: 156 }]
+  Attempt(Sitting {
+    row: Row { width: 208, gaps },
+    places: [Place { name: "Ann", gap: gaps[0] }, Place { name: "Bea", gap: gaps[1] }],
+    lookout: Lookout {},
+    camera: Camera {},
+  })
 }

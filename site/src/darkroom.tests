@@ -1,19 +1,42 @@
-import test_tabs { BrowserTab, TestColor, css, wait }
-import ./player { finish, hold, open_game }
+import test_tabs { BoundingBox, BrowserTab, TestColor, css, wait }
+import ./player { begin, finish, hold, open_game, play, winning_dashes }
 
 with test_tabs
 
-// Reads the print of the infants, which is 1352 columns wide.
+// Reads the print so far. Its height is 480, in the same units as its columns.
+data Paper { tab: BrowserTab, width: Int, box: BoundingBox }
+
+fn Paper.new(tab: BrowserTab, width: Int) -> Paper {
+  Paper { tab, width, box: tab.bounding_box(css("#print")) }
+}
+
+fn Paper.at(self, x: F64, y: F64) -> TestColor {
+  @tab.color_at(css("#print"), x * @box.width / F64(@width), y * @box.height / 480.0)
+}
+
+// The left half of a column.
+fn Paper.column(self, column: Int, y: F64) -> TestColor { @at(F64(column) + 0.25, y) }
+
+// Looks on both sides of each end of these stretches, and at a sample of the other columns.
+fn Paper.has_only(self, stretches: [(Int, Int)]) -> Bool {
+  ends = stretches.flat_map(((from, to)) => [from - 1, from, to - 1, to])
+  (ends + List.filled_by(@width / 25, i => i * 25))
+    .filter(column => 0 <= column < @width)
+    .all(column => {
+      is_printed = stretches.any(((from, to)) => from <= column < to)
+      @column(column, 238.0).a == if is_printed { 255 } else { 0 }
+    })
+}
+
+// The print of the infants is 1352 columns wide.
 fn printed(tab: BrowserTab, column: Int, y: Int) -> TestColor {
-  scale = tab.bounding_box(css("#print")).width / 1352.0
-  tab.color_at(css("#print"), F64(column) * scale, F64(y) * scale)
+  Paper(tab, 1352).at(F64(column), F64(y))
 }
 
 // Even in sepia, the runner's blazer is much redder than the hedge behind an empty gap.
-fn shows_runner(tab: BrowserTab, column: Int) -> Bool {
-  color = printed(tab, column + 10, 238)
-  color.r - color.g > 35
-}
+fn is_scarlet(color: TestColor) -> Bool { color.r - color.g > 35 }
+
+fn shows_runner(tab: BrowserTab, column: Int) -> Bool { is_scarlet(printed(tab, column + 10, 238)) }
 
 test "the print fills in behind the slit, and shows one child in both places" {
   set_time_limit(120s)
@@ -45,6 +68,40 @@ test "leaving while the slit is on the face drags the child out across the print
   // A child who had kept still would end at column 232.
   expect shows_runner(tab, 188) and shows_runner(tab, 230)
   expect not shows_runner(tab, 160)
+}
+
+test "a camera that doubles back prints each pass in its own direction, and no column twice" {
+  set_time_limit(120s)
+  (dashes, _) = winning_dashes(:whole_school)
+  tab = begin(:whole_school)
+  strip = Paper(tab, 2496)
+
+  // The second pass sets off leftward at tick 2120, and covers 0.7 columns in each.
+  play(tab, dashes, until: 2820)
+  expect strip.has_only([(0, 728), (2005, 2496)])
+  done = [0, 166, 727, 2005, 2038, 2495]
+  early = done.map(column => strip.column(column, 238.0))
+
+  // The third sets off rightward from column 728 at tick 3782, and covers 0.75.
+  play(tab, dashes, from: 2820, until: 4900)
+  expect strip.has_only([(0, 1567), (1612, 2496)])
+  expect done.map(column => strip.column(column, 238.0)) == early
+
+  // There's a blazer in each triplet's place, and one in the spare gap at 1404.
+  gaps = [156, 468, 780, 1092, 1404, 1716, 2028, 2340]
+  expect gaps.filter(center => is_scarlet(strip.column(center + 10, 238.0)))
+    == [156, 1092, 1404, 2028]
+}
+
+test "the dog, who trots along with the slit, is printed four times as long" {
+  set_time_limit(120s)
+  tab = begin(:infants)
+  play(tab, [], until: 2200)
+  strip = Paper(tab, 1352)
+
+  // At this height its white body is 44 columns long, and the slit overtakes it at column 1014.
+  expect [922, 930, 1014, 1098, 1106].filter(column => strip.column(column, 455.0).r > 190)
+    == [930, 1014, 1098]
 }
 
 test "the next attempt starts on a blank print" {

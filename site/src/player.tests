@@ -1,5 +1,7 @@
 // What the page tests have in common.
 import test_tabs { BrowserTab, becomes_true, css, open_tab, wait }
+import ./rules/pilot { Dash }
+import ./rules/classes { Class }
 
 // Twenty frames a second is enough to play by, and keeps the tests quick.
 pub fn open_game() -> BrowserTab {
@@ -27,4 +29,43 @@ pub fn headline(tab: BrowserTab) -> Text { tab.texts(css(".print-view h2")).join
 
 pub fn choose_class(tab: BrowserTab, title: Str) {
   tab.click(css("[role=tab]", text: "{title} ☆☆☆"))
+}
+
+// The window is small, so that the stage is quick to draw. The print is the same in any window.
+pub fn begin(class: Class) -> BrowserTab {
+  tab = open_game()
+  tab.resize(400, 400)
+  choose_class(tab, class.title)
+  tab.click("Take the photograph")
+  tab
+}
+
+// Plays from one tick to another, with the arrow keys. A frame is ten ticks, so if every time is a
+// multiple of ten, the page's attempt is tick for tick the one that the pilot would play.
+pub fn play(tab: BrowserTab, dashes: [Dash], from: Int = 0, until: Int) {
+  require until % 10 == 0 and dashes.all(dash => dash.from % 10 == 0 and dash.to % 10 == 0)
+
+  var now = from
+  for dash in dashes {
+    for tick in [dash.from, dash.to] {
+      if not from <= tick < until { continue }
+      wait(5ms * (tick - now))
+      now = tick
+      if tick == dash.from { tab.key_down(dash.side.name) } else { tab.key_up(dash.side.name) }
+    }
+  }
+
+  wait(5ms * (until - now))
+}
+
+// The pilot's way to all three stars, in whole frames, and the column of its extra face.
+pub fn winning_dashes(class: Class) -> (List<Dash>, Int) {
+  sitting = class.sitting()
+  for spare in sitting.spare_gaps().reversed() {
+    dashes = pilot.plan(sitting, sitting.places.map(place => place.gap) + [spare]) else continue
+    rounded = dashes.map(dash => Dash { ..dash, from: dash.from / 10 * 10, to: dash.to / 10 * 10 })
+    return (rounded, spare.center)
+  }
+
+  panic("every class can be won")
 }

@@ -15,14 +15,16 @@ pub data Dash { side: Side, from: Int, to: Int }
 // A way of getting to a gap unseen, and the tick when the runner is standing still there.
 data Route { gap: Gap, dashes: List<Dash> = [], arrival: Int = 0 }
 
-pub fn play(sitting: Sitting, dashes: [Dash]) -> Outcome {
+pub fn play(sitting: Sitting, dashes: [Dash]) -> Outcome { Outcome.of(fly(sitting, dashes)) }
+
+pub fn fly(sitting: Sitting, dashes: [Dash]) -> Attempt {
   var attempt = Attempt(sitting)
   while not attempt.is_over() {
     tick = attempt.now.tick
     _ = attempt.step(dashes.first_where(dash => dash.from <= tick < dash.to)?.side)
   }
 
-  Outcome.of(attempt)
+  attempt
 }
 
 // The first and last ticks when the slit is open on a face in this gap.

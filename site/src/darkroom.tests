@@ -1,5 +1,9 @@
 import test_tabs { BoundingBox, BrowserTab, TestColor, css, wait }
 import ./player { begin, finish, hold, open_game, play, winning_dashes }
+import ./rules/classes { Class }
+import ./rules/film { Film }
+import ./rules/pilot { Dash }
+import ./rules/units { Side }
 
 with test_tabs
 
@@ -102,6 +106,65 @@ test "the dog, who trots along with the slit, is printed four times as long" {
   // At this height its white body is 44 columns long, and the slit overtakes it at column 1014.
   expect [922, 930, 1014, 1098, 1106].filter(column => strip.column(column, 455.0).r > 190)
     == [930, 1014, 1098]
+}
+
+// In Form IV the runner's skin is brighter than their hair and warmer than the school behind them.
+fn is_skin(color: TestColor) -> Bool { color.g > 185 and color.r - color.b >= 59 }
+
+// How many columns have some of the runner's face, from the first to the last. This goes along a
+// line that's just above the ears, and the film only says how far the head has sunk in each column.
+fn Paper.face_width(self, film: Film, center: Int) -> Int {
+  columns = List.filled_by(104, i => center - 52 + i).filter(column => {
+    lift = (film.at(column) else panic("the place has been exposed")).runner.lift
+    y = 169.75 + 0.24 * F64(100 - max(lift, 50))
+    [0.25, 0.75].any(half => is_skin(@at(F64(column) + half, y)))
+  })
+
+  [first, .., last] = columns else return 0
+  last + 1 - first
+}
+
+fn fidget(side: Side, from: Int, ticks: Int) -> Dash { Dash { side, from, to: from + ticks } }
+
+// Wen is taken on a rightward pass and Wei on a leftward one, and each fidgets as the slit goes by.
+test "at the limits of belief, a face is printed as wide as the register says, on either pass" {
+  set_time_limit(120s)
+  (width, percent, stamp, wen, wei) = each(
+    (31, 77, "Absent", fidget(:right, 490, 30), fidget(:left, 2280, 30)),
+    (32, 80, "Present", fidget(:right, 470, 40), fidget(:left, 2300, 20)),
+    (40, 100, "Present", fidget(:right, 300, 10), fidget(:left, 2100, 10)),
+    (50, 125, "Present", fidget(:right, 540, 40), fidget(:left, 2320, 50)),
+    (51, 127, "Absent", fidget(:right, 530, 50), fidget(:left, 2340, 40)),
+  )
+  dashes = [wen, Dash { side: :right, from: 950, to: 1880 }, wei]
+  film = pilot.fly(Class.form_four.sitting(), dashes).film
+  tab = begin(:form_four)
+  play(tab, dashes, until: 2450)
+  strip = Paper(tab, 1872)
+
+  // The fringe overlaps the left edge of the face by a third of a column, and can hide that column.
+  for center in [156, 1716] { expect width - 1 <= strip.face_width(film, center) <= width }
+
+  finish(tab)
+  expect tab.texts(css(".width")) == ["{percent}% of true width", "{percent}% of true width"]
+  expect tab.texts(css(".register h3")) == ["Wen {stamp}", "Wei {stamp}", "Win Absent"]
+}
+
+test "a face drops out of the print where the register stops counting it" {
+  set_time_limit(120s)
+  dashes = [fidget(:right, 520, 150)]
+  film = pilot.fly(Class.form_four.sitting(), dashes).film
+  tab = begin(:form_four)
+  play(tab, dashes, until: 700)
+
+  // The runner keeps pace with the slit, ducks while it's still on their face, and stays down.
+  printed_width = Paper(tab, 1872).face_width(film, 156)
+  finish(tab)
+  expect tab.texts(css(".width")) == ["82% of true width"]
+  expect tab.texts(css(".remark"))[0] == "That's only one side of a face."
+
+  // That's 33 columns. The head takes a tick or two to drop, so its brow is in one more.
+  expect printed_width == 34
 }
 
 test "the next attempt starts on a blank print" {

@@ -22,6 +22,20 @@ test "stars are kept through a worse attempt and a reload, which opens on the ne
   expect cue(tab) == "Anika is at the circus. Asha has promised that nobody will know."
 }
 
+test "the next class is judged by its own places, and its stars are its own" {
+  set_time_limit(120s)
+  tab = open_game()
+  tab.click("Take the photograph")
+  wait(3.6s)
+  hold(tab, "space", 2.9s)
+  finish(tab)
+  tab.click("On to Form I")
+  tab.click("Take the photograph")
+  finish(tab)
+  expect tab.texts(css(".register h3")) == ["Asha Present", "Anika Absent"]
+  expect tab.texts(css("[role=tab]"))[..2] == ["Infants ★★☆", "Form I ☆☆☆"]
+}
+
 test "the class can't be changed in the middle of a photograph" {
   tab = open_game()
   choose_class(tab, "Form III")

@@ -1,5 +1,6 @@
 import test_tabs { BrowserTab, css, wait }
-import ../player { finish, hold, open_game }
+import ../player { begin, finish, hold, open_game, play }
+import ../rules/pilot { Dash }
 
 with test_tabs
 
@@ -36,6 +37,29 @@ test "posing in the spare gap on the way earns the third star" {
   hold(tab, "space", 1.5s)
   wait(2.2s)
   hold(tab, "space", 1.5s)
+  finish(tab)
+  expect earned(tab) == ["Full register", "Never seen", "One too many"]
+}
+
+// In Form I the first glance is red until tick 1020, and the second from 1580 to 1880.
+fn leave_at(tick: Int) -> List<Dash> {
+  [Dash { side: :right, from: tick, to: tick + 440 }, Dash { side: :right, from: 1890, to: 2300 }]
+}
+
+test "a glimpse costs that attempt its second star, and leaves the next attempt alone" {
+  set_time_limit(120s)
+  tab = begin(:form_one)
+  play(tab, leave_at(720), until: 1100)
+  suspicion = tab.attribute(css("progress"), "value")
+  expect suspicion != "0" and suspicion != "100"
+  play(tab, leave_at(720), from: 1100, until: 2310)
+  expect tab.attribute(css("progress"), "value") == suspicion
+  finish(tab)
+  expect earned(tab) == ["Full register", "One too many"]
+
+  tab.click("Take it again")
+  play(tab, leave_at(810), until: 2310)
+  expect tab.attribute(css("progress"), "value") == "0"
   finish(tab)
   expect earned(tab) == ["Full register", "Never seen", "One too many"]
 }

@@ -86,6 +86,15 @@ test "the stage marks a place as soon as it's taken, and points to the nearest g
   expect stage_color(tab, 676, 222) == TestColor { r: 210, g: 54, b: 43, a: 255 }
 }
 
+test "the stage marks a spoiled face as absent, as the register will" {
+  set_time_limit(120s)
+  tab = open_game()
+  tab.click("Take the photograph")
+  wait(3.25s)
+  hold(tab, "d", 1s)
+  expect stage_color(tab, 166, 112) == TestColor { r: 143, g: 29, b: 21, a: 255 }
+}
+
 test "a glance is amber and then red, and stops at a prefect" {
   set_time_limit(120s)
   tab = open_game()

@@ -129,12 +129,12 @@ fn fidget(side: Side, from: Int, ticks: Int) -> Dash { Dash { side, from, to: fr
 // Wen is taken on a rightward pass and Wei on a leftward one, and each fidgets as the slit goes by.
 test "at the limits of belief, a face is printed as wide as the register says, on either pass" {
   set_time_limit(120s)
-  (width, percent, stamp, wen, wei) = each(
-    (31, 77, "Absent", fidget(:right, 490, 30), fidget(:left, 2280, 30)),
-    (32, 80, "Present", fidget(:right, 470, 40), fidget(:left, 2300, 20)),
-    (40, 100, "Present", fidget(:right, 300, 10), fidget(:left, 2100, 10)),
-    (50, 125, "Present", fidget(:right, 540, 40), fidget(:left, 2320, 50)),
-    (51, 127, "Absent", fidget(:right, 530, 50), fidget(:left, 2340, 40)),
+  (width, percent, stamp, reason, wen, wei) = each(
+    (31, 77, "Absent", "that thin", fidget(:right, 490, 30), fidget(:left, 2280, 30)),
+    (32, 80, "Present", "believable", fidget(:right, 470, 40), fidget(:left, 2300, 20)),
+    (40, 100, "Present", "believable", fidget(:right, 300, 10), fidget(:left, 2100, 10)),
+    (50, 125, "Present", "believable", fidget(:right, 540, 40), fidget(:left, 2320, 50)),
+    (51, 127, "Absent", "that wide", fidget(:right, 530, 50), fidget(:left, 2340, 40)),
   )
   dashes = [wen, Dash { side: :right, from: 950, to: 1880 }, wei]
   film = pilot.fly(Class.form_four.sitting(), dashes).film
@@ -148,6 +148,7 @@ test "at the limits of belief, a face is printed as wide as the register says, o
   finish(tab)
   expect tab.texts(css(".width")) == ["{percent}% of true width", "{percent}% of true width"]
   expect tab.texts(css(".register h3")) == ["Wen {stamp}", "Wei {stamp}", "Win Absent"]
+  expect tab.texts(css(".remark"))[..2].all(remark => remark.contains(reason))
 }
 
 test "a face drops out of the print where the register stops counting it" {

@@ -50,12 +50,12 @@ test "a glance only gets past a prefect while they're drawn bent down, and after
 
   // The prefect at column 182 is out of the way from 2.3 seconds to 3.5.
   wait(1.2s)
-  (unlit, hatband) = (lane(tab, [470]), color_at(tab, 182, 69))
-  expect hatband == TestColor { r: 0x35, g: 0x59, b: 0x4b, a: 255 }
+  (unlit, blazer) = (lane(tab, [470]), color_at(tab, 170, 124))
+  expect blazer == TestColor { r: 0x35, g: 0x59, b: 0x4b, a: 255 }
   wait(1s)
   expect lights(unlit, lane(tab, [470])) == [:amber]
   wait(0.2s)
-  expect lights(unlit, lane(tab, [470])) == [:red] and color_at(tab, 182, 69).r > 150
+  expect lights(unlit, lane(tab, [470])) == [:red] and color_at(tab, 170, 124).r > 150
   wait(1.7s)
-  expect lane(tab, [470]) == unlit and color_at(tab, 182, 69) == hatband
+  expect lane(tab, [470]) == unlit and color_at(tab, 170, 124) == blazer
 }

@@ -120,7 +120,7 @@ fn tick() {
     last Attempt.step returned some(column) and @attempt.film.at(column) == instant
   }
 
-  claim darkroom.expose.calls.size <= 1
+  claim Attempt.step.calls.size == 1 and darkroom.expose.calls.size <= 1
 
   before = @attempt.now
   exposed = @attempt.step(if @phase == :playing { controls.held } else { none })

@@ -121,6 +121,7 @@ fn Picture.level(self, channel: Channel, x: Int, y: Int) -> Int {
   require 0 <= x < @width and 0 <= y < @height
 
   tile = y / tile_size * @width.ceil_div(tile_size) + x / tile_size
-  (across, down) = (x % tile_size * channel.span / tile_size, y % tile_size * channel.span / tile_size)
+  (across, down) =
+    (x % tile_size * channel.span / tile_size, y % tile_size * channel.span / tile_size)
   channel.averages[(tile * channel.span + down) * channel.span + across] * channel.step / 8
 }

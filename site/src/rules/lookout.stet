@@ -27,6 +27,9 @@ pub data Teacher {
 
 pub fn Teacher.gaze(self, tick: Size) -> Gaze {
   claim if result.side() is some(side) { @sides.has(side) and tick >= @delay }
+  claim if not @sides.is_empty() and 0 <= tick - @delay - ticks_per_second < @glance {
+    result == :glancing(@sides[0])
+  }
 
   if tick < @delay or @sides.is_empty() { return :ahead }
 

@@ -95,6 +95,18 @@ test "the stage marks a spoiled face as absent, as the register will" {
   expect stage_color(tab, 166, 112) == TestColor { r: 143, g: 29, b: 21, a: 255 }
 }
 
+test "the stage doesn't tick a face that's still being dragged out" {
+  set_time_limit(120s)
+  tab = open_game()
+  tab.click("Take the photograph")
+  wait(3.25s)
+  tab.key_down("d")
+  for _ in 0..12 {
+    wait(50ms)
+    expect stage_color(tab, 166, 112) != TestColor { r: 44, g: 107, b: 65, a: 255 }
+  }
+}
+
 test "a glance is amber and then red, and stops at a prefect" {
   set_time_limit(120s)
   tab = open_game()

@@ -19,6 +19,12 @@ test "each place is announced once, and so is popping up" {
   expect heard(:form_four, 0, 0).filter(noise => noise != :ahem) == [:present, :absent, :absent]
 }
 
+test "a face that runs on past the middle of its place is announced as it ends up" {
+  // The first is dragged out to 56 columns, and the second only shows its other eye at the last.
+  expect heard(:infants, 640, 1220) == [:absent, :pop, :present]
+  expect heard(:infants, 611, 660) == [:present, :absent]
+}
+
 test "a teacher coughs before a glance, and whistles once at a catch" {
   expect heard(:form_one, 590, 2000) == [:ahem, :present, :whistle]
 }

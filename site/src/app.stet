@@ -8,7 +8,9 @@ import ./darkroom
 import ./game
 import ./rules/attempt { Attempt }
 import ./keyboard
+import ./rules/outcome { Outcome }
 import ./rules/print { Print }
+import ./rules/register
 import ./speaker
 import ./views/album_view { Album }
 import ./views/class_tabs { ClassTabs }
@@ -26,6 +28,9 @@ claim before album.keep(print, picture) { darkroom.develop(print) returned some(
 claim never uses Attempt.step except [game.tick]
 claim never uses darkroom.expose except [game.tick]
 claim never uses printing.print_column except [darkroom.expose]
+
+// A face on an unfinished film can still grow, so the stage and the sounds only go by rulings.
+claim never uses register.mark except [Outcome.of, register.ruling]
 
 view Page() {
   <div

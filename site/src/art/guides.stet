@@ -3,7 +3,6 @@ import browser
 import math { tau }
 import ../rules/attempt { Attempt }
 import ../rules/camera { Aim }
-import ../rules/coach
 import ../rules/register
 import ../rules/row { Gap }
 import ../rules/sitting { Place }
@@ -29,9 +28,8 @@ pub fn draw_guides(pen: Pen, cast: Cast, attempt: Attempt, span: Span) {
 
 fn draw_place(pen: Pen, attempt: Attempt, place: Place, span: Span) {
   x = F64(place.gap.center)
-  if coach.is_taken(attempt, place.gap) {
-    is_present = register.mark(attempt.film, place.gap).verdict == :present
-    (sign, color) = if is_present { ("✓", "#2c6b41") } else { ("✗", "#8f1d15") }
+  if register.ruling(attempt.film, place.gap) is some(ruling) {
+    (sign, color) = if ruling.is_present { ("✓", "#2c6b41") } else { ("✗", "#8f1d15") }
     draw_tag(pen, "{sign} {place.name}", color, paper, x, 112.0)
   } else if x < span.from {
     draw_tag(pen, "← {place.name}", paper, ink, span.from + 58.0, row_for(attempt, place))
@@ -44,7 +42,7 @@ fn draw_place(pen: Pen, attempt: Attempt, place: Place, span: Span) {
 }
 
 fn draw_extra_face(pen: Pen, attempt: Attempt, gap: Gap) {
-  if register.mark(attempt.film, gap).verdict != :present { return }
+  if not (register.ruling(attempt.film, gap)?.is_present else false) { return }
   draw_tag(pen, "★ Who?", "#ffd75e", ink, F64(gap.center), 112.0)
 }
 

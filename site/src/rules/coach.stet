@@ -14,12 +14,12 @@ pub type Cue =
   | caught
 
 // The columns of a face in the middle of this gap, and one more on each side to show where it ends.
-pub fn face_columns(gap: Gap) -> (Int, Int) {
+fn face_columns(gap: Gap) -> (Int, Int) {
   (gap.center - face_width / 2 - 1, gap.center + face_width / 2 + 1)
 }
 
 // The slit has finished with a face that stands in the middle of this gap.
-pub fn is_taken(attempt: Attempt, gap: Gap) -> Bool {
+fn is_taken(attempt: Attempt, gap: Gap) -> Bool {
   (from, to) = face_columns(gap)
   attempt.film.is_exposed(from, to)
 }

@@ -1,6 +1,5 @@
 // Which sounds a tick makes. Each one repeats something that the stage shows.
 import ./attempt { Attempt }
-import ./coach
 import ./film { Instant }
 import ./register
 import ./units { grains_per_column }
@@ -30,12 +29,12 @@ pub fn noises(before: Instant, attempt: Attempt, exposed: Int?) -> List<Noise> {
   heard
 }
 
-// A place is announced by the column that completes it.
+// A place is announced by the column that settles it.
 fn verdict_at(attempt: Attempt, column: Int) -> Noise? {
   gap = attempt.sitting.row.nearest_gap(column * grains_per_column)
-  (from, to) = coach.face_columns(gap)
-  if not from <= column < to or not coach.is_taken(attempt, gap) { return none }
-  if register.mark(attempt.film, gap).verdict == :present { return :present }
+  ruling = try register.ruling(attempt.film, gap)
+  if not ruling.from <= column < ruling.to { return none }
+  if ruling.is_present { return :present }
 
   // Nobody is missed from a spare gap.
   if attempt.sitting.spare_gaps().has(gap) { none } else { :absent }

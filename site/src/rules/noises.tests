@@ -1,4 +1,8 @@
 import ./classes { Class }
+import ./lookout { Lookout }
+import ./outcome { Outcome }
+import ./pilot { Dash }
+import ./sitting { Sitting }
 import ./units { Side }
 
 // The control is held to the right between two ticks. Noises that go on all the time are left out.
@@ -27,4 +31,36 @@ test "a face that runs on past the middle of its place is announced as it ends u
 
 test "a teacher coughs before a glance, and whistles once at a catch" {
   expect heard(:form_one, 590, 2000) == [:ahem, :present, :whistle]
+}
+
+// A wait and then a push on the control, in ticks.
+data Fidget { side: Side, wait: Wait, length: Wait }
+type Wait = Int where 0 <= it <= 90
+
+// Wen is taken on a rightward pass and Wei on a leftward one, and each fidgets as the slit comes.
+test "however the runner fidgets, each place is announced once, as it's marked" (
+  fidgets: [Fidget; 2],
+) {
+  set_time_limit(120s)
+  sitting = Sitting { ..Class.form_four.sitting(), lookout: Lookout {} }
+  var dashes: List<Dash> = [Dash { side: :right, from: 950, to: 1880 }]
+  for start in [470, 2270] {
+    var tick = start
+    for fidget in fidgets {
+      from = tick + fidget.wait
+      tick = from + fidget.length
+      dashes.push(Dash { side: fidget.side, from, to: tick })
+    }
+  }
+
+  var attempt = Attempt(sitting), announced = List<Noise>()
+  while not attempt.is_over() {
+    before = attempt.now
+    exposed = attempt.step(dashes.first_where(dash => dash.from <= before.tick < dash.to)?.side)
+    announced.append(noises(before, attempt, exposed).filter(noise => noise is :present | :absent))
+  }
+
+  expect announced == Outcome.of(attempt).lines.map(line => {
+    if line.mark.verdict == :present { Noise.present } else { Noise.absent }
+  })
 }

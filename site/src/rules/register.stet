@@ -49,6 +49,24 @@ pub fn mark(film: Film, place: Gap) -> Mark {
   widest
 }
 
+// What can be said of a place while the camera is still running, and the columns that settle it.
+pub data Ruling { is_present: Bool, from: Int, to: Int }
+
+// Gives none while it's too soon to say.
+pub fn ruling(film: Film, place: Gap) -> Ruling? {
+  (from, to) = (place.center - face_width / 2 - 1, place.center + face_width / 2 + 1)
+  if not film.is_exposed(from, to) { return none }
+  Ruling { is_present: mark(film, place).verdict == :present, from, to }
+}
+
+// Whatever goes into the blank columns afterward, the register will agree with a ruling.
+pub proof fn rulings_stand(film: Film, later: Film, place: Gap) {
+  require every column: Int { film.at(column) is none or later.at(column) == film.at(column) }
+  claim if ruling(film, place) is some(given) {
+    given.is_present == has_believable_face(later, place)
+  }
+}
+
 fn judge(film: Film, from: Int, to: Int) -> Verdict {
   if to - from > widest_face { return :too_wide }
   if to - from < narrowest_face { return :too_narrow }

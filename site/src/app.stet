@@ -30,7 +30,7 @@ claim never uses darkroom.expose except [game.tick]
 claim never uses printing.print_column except [darkroom.expose]
 
 // A face on an unfinished film can still grow, so the stage and the sounds only go by rulings.
-claim never uses register.mark except [Outcome.of, register.ruling]
+claim never uses register.mark except [Outcome.of]
 
 view Page() {
   <div

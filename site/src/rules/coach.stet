@@ -13,15 +13,9 @@ pub type Cue =
   | all_taken
   | caught
 
-// The columns of a face in the middle of this gap, and one more on each side to show where it ends.
-fn face_columns(gap: Gap) -> (Int, Int) {
-  (gap.center - face_width / 2 - 1, gap.center + face_width / 2 + 1)
-}
-
-// The slit has finished with a face that stands in the middle of this gap.
+// The slit has finished with a face that stands in the middle of this gap, and is a column past it.
 fn is_taken(attempt: Attempt, gap: Gap) -> Bool {
-  (from, to) = face_columns(gap)
-  attempt.film.is_exposed(from, to)
+  attempt.film.is_exposed(gap.center - face_width / 2 - 1, gap.center + face_width / 2 + 1)
 }
 
 fn places_left(attempt: Attempt) -> List<Place> {

@@ -1,6 +1,5 @@
 import ./classes { Class }
 import ./lookout { Lookout }
-import ./outcome { Outcome }
 import ./pilot { Dash }
 import ./sitting { Sitting }
 import ./units { Side }
@@ -27,6 +26,18 @@ test "a face that runs on past the middle of its place is announced as it ends u
   // The first is dragged out to 56 columns, and the second only shows its other eye at the last.
   expect heard(:infants, 640, 1220) == [:absent, :pop, :present]
   expect heard(:infants, 611, 660) == [:present, :absent]
+}
+
+test "a believable face is announced as soon as the slit has left it" {
+  var attempt = Attempt(Class.infants.sitting())
+  loop {
+    before = attempt.now
+    exposed = attempt.step(none)
+    if noises(before, attempt, exposed).has(:present) { break }
+  }
+
+  // Alfie's face is in the columns from 188 to 227.
+  expect attempt.aim().column == 228
 }
 
 test "a teacher coughs before a glance, and whistles once at a catch" {
@@ -60,7 +71,15 @@ test "however the runner fidgets, each place is announced once, as it's marked" 
     announced.append(noises(before, attempt, exposed).filter(noise => noise is :present | :absent))
   }
 
-  expect announced == Outcome.of(attempt).lines.map(line => {
-    if line.mark.verdict == :present { Noise.present } else { Noise.absent }
-  })
+  // A face in a spare gap is announced too, but nobody is missed from one.
+  var marked = List<Noise>()
+  for gap in sitting.row.gaps.sorted_by(gap => attempt.film.at(gap.center)?.tick else 0) {
+    if register.mark(attempt.film, gap).verdict == :present {
+      marked.push(:present)
+    } else if sitting.places.any(place => place.gap == gap) {
+      marked.push(:absent)
+    }
+  }
+
+  expect announced == marked
 }

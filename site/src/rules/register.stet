@@ -52,11 +52,25 @@ pub fn mark(film: Film, place: Gap) -> Mark {
 // What can be said of a place while the camera is still running, and the columns that settle it.
 pub data Ruling { is_present: Bool, from: Int, to: Int }
 
-// Gives none while it's too soon to say.
+// A pupil is present once the slit has been past both edges of a believable face, and absent once
+// it has been over the whole place without one. Until then it's too soon to say.
 pub fn ruling(film: Film, place: Gap) -> Ruling? {
-  (from, to) = (place.center - face_width / 2 - 1, place.center + face_width / 2 + 1)
-  if not film.is_exposed(from, to) { return none }
-  Ruling { is_present: mark(film, place).verdict == :present, from, to }
+  claim if film.is_exposed(place.from() - 1, place.to() + 1) { result is not none }
+  claim if result is some(given) { settles(given, film, place) }
+
+  is_finished = film.is_exposed(place.from() - 1, place.to() + 1)
+  for from in place.from()..place.to() {
+    invariant not is_finished
+      or every earlier in place.from()..from { not begins_good_face(film, place, earlier) }
+
+    to = end_of_face(film, from) else continue
+    if to <= place.to() and film.is_exposed(from - 1, to + 1) and judge(film, from, to) == :present {
+      return Ruling { is_present: true, from: from - 1, to: to + 1 }
+    }
+  }
+
+  if not is_finished { return none }
+  Ruling { is_present: false, from: place.from() - 1, to: place.to() + 1 }
 }
 
 // Whatever goes into the blank columns afterward, the register will agree with a ruling.
@@ -106,6 +120,19 @@ pub spec fn has_believable_face(film: Film, place: Gap) -> Bool {
 
 spec fn begins_good_face(film: Film, place: Gap, from: Int) -> Bool {
   any to in from + 32..=from + 50 { to <= place.to() and is_whole_face(film, from, to) }
+}
+
+// The ruling's columns are all exposed, and are either a believable face with the column on each
+// side of it, or the whole place with the same.
+spec fn settles(ruling: Ruling, film: Film, place: Gap) -> Bool {
+  (from, to) = (ruling.from + 1, ruling.to - 1)
+  (every column in ruling.from..ruling.to { film.at(column) is not none })
+    and if ruling.is_present {
+      place.from() <= from and to <= place.to() and 32 <= to - from <= 50
+        and is_whole_face(film, from, to)
+    } else {
+      from == place.from() and to == place.to() and not has_believable_face(film, place)
+    }
 }
 
 // The mark gives the width of the face that begins at this column, and the right verdict on it.

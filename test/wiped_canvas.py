@@ -40,6 +40,7 @@ const photograph = async mishap => {
   await press("Take")
   await mishap()
   await until(() => find(".frame img")?.naturalWidth)
+  await find(".frame img").decode()
   return digest(find(".frame img"), 1100)
 }
 """
@@ -51,7 +52,26 @@ MISHAPS = {
     "the print is wiped during a pause": """
       await slitPasses(20); await press("Pause")
       wipe(find("#print")); restore(find("#print")); await press("Skip")""",
+    "nothing happens": """await press("Skip")""",
+    "the print is wiped early on, and the page isn't told": """
+      await press("Skip"); await slitPasses(1); wipe(find("#print"))""",
+    "the print is wiped twice, and the page is only told once": """
+      await press("Skip"); await slitPasses(30); wipe(find("#print")); restore(find("#print"))
+      await slitPasses(70); wipe(find("#print"))""",
+    "the print takes no more ink, as when it's never restored": """
+      await press("Skip"); await slitPasses(50); wipe(find("#print"))
+      const pen = find("#print").getContext("2d"); pen.beginPath(); pen.clip()""",
 }
+
+# Each of these has to show what it did before, once it's restored, though the game is paused.
+CANVASES = ["#print", "#stage canvas"]
+RESTORED = """await (async canvas => {
+  const settled = async () => { for (let i = 0; i < 30; i++) await new Promise(requestAnimationFrame) }
+  await settled()
+  const before = await digest(canvas)
+  wipe(canvas); restore(canvas); await settled()
+  return await digest(canvas) == before
+})"""
 
 
 class Browser:
@@ -108,6 +128,11 @@ def failures(browser):
     for name, mishap in MISHAPS.items():
         if browser.run("await photograph(async () => {" + mishap + "})") != whole:
             yield "the picture is spoiled if " + name
+
+    browser.run("""await press("Take"); await slitPasses(20); await press("Pause")""")
+    for canvas in CANVASES:
+        if not browser.run(f"{RESTORED}(find({canvas!r}))"):
+            yield canvas + " isn't drawn again once it's restored"
 
 
 def main():

@@ -24,10 +24,11 @@ import ./views/strip { Strip }
 claim before darkroom.develop(print) { game.record_print returned print }
 claim before album.keep(print, picture) { darkroom.develop(print) returned some(picture) }
 
-// Nothing but `tick`, which has claims of its own, moves an attempt on or draws on the print.
+// Nothing but `tick` moves an attempt on, and the print is only drawn by that or from a film. Both
+// have claims of their own.
 claim never uses Attempt.step except [game.tick]
 claim never uses darkroom.expose except [game.tick]
-claim never uses printing.print_column except [darkroom.expose]
+claim never uses printing.print_column except [darkroom.expose, darkroom.print_film]
 
 // A face on an unfinished film can still grow, so the stage and the sounds only go by rulings.
 claim never uses register.mark except [Outcome.of]

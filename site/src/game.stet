@@ -98,7 +98,7 @@ action develop() {
 
   @phase = :developing
   print = record_print()
-  picture = await darkroom.develop(print)
+  picture = await darkroom.develop(print, @cast, @attempt.film)
   if picture is some(file) { album.keep(print, file) }
   if print.outcome.has(:full_register) { speaker.play(:fanfare) }
   @phase = :finished(print, picture)

@@ -19,8 +19,9 @@ pub fn draw_school(pen: Pen, width: F64, span: Span) {
     band(pen, span, "#cfc4ab", F64(course) * 25.0, F64(course) * 25.0 + 1.5)
   }
 
-  band(pen, span, "#4c6644", 214.0, lawn_top)
-  band(pen, span, "#6f8f55", lawn_top, 440.0)
+  // Each band runs on under the next, or the last frame would show through where they meet.
+  band(pen, span, "#4c6644", 214.0, lawn_top + 8.0)
+  band(pen, span, "#6f8f55", lawn_top, scene_height)
   band(pen, span, "#83a362", 440.0, scene_height)
 
   // The bays are counted out from the clock, which is in the middle of the picture.

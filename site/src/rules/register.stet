@@ -64,7 +64,9 @@ pub fn ruling(film: Film, place: Gap) -> Ruling? {
       or every earlier in place.from()..from { not begins_good_face(film, place, earlier) }
 
     to = end_of_face(film, from) else continue
-    if to <= place.to() and film.is_exposed(from - 1, to + 1) and judge(film, from, to) == :present {
+    if to <= place.to()
+        and film.is_exposed(from - 1, to + 1)
+        and judge(film, from, to) == :present {
       return Ruling { is_present: true, from: from - 1, to: to + 1 }
     }
   }
@@ -75,7 +77,10 @@ pub fn ruling(film: Film, place: Gap) -> Ruling? {
 
 // Whatever goes into the blank columns afterward, the register will agree with a ruling.
 pub proof fn rulings_stand(film: Film, later: Film, place: Gap) {
-  require every column: Int { film.at(column) is none or later.at(column) == film.at(column) }
+  require every column: Int {
+    film.at(column) is none or later.at(column) == film.at(column)
+  }
+
   claim if ruling(film, place) is some(given) {
     given.is_present == has_believable_face(later, place)
   }
@@ -128,7 +133,9 @@ spec fn settles(ruling: Ruling, film: Film, place: Gap) -> Bool {
   (from, to) = (ruling.from + 1, ruling.to - 1)
   (every column in ruling.from..ruling.to { film.at(column) is not none })
     and if ruling.is_present {
-      place.from() <= from and to <= place.to() and 32 <= to - from <= 50
+      place.from() <= from
+        and to <= place.to()
+        and 32 <= to - from <= 50
         and is_whole_face(film, from, to)
     } else {
       from == place.from() and to == place.to() and not has_believable_face(film, place)

@@ -11,6 +11,9 @@ import ../rules/coach
 // More pixels than this for each of the page's cost time, and don't look any better.
 const highest_pixel_ratio = 2.0
 
+// The tick and the leftmost column that the canvas shows, or none if it's blank.
+var drawn: (Int, F64)? = none
+
 pub view Stage() {
   <div id="stage" class="stage" class.paused={game.phase == :paused} tabindex="-1">
     <canvas
@@ -38,18 +41,20 @@ fn press(pointer: Int) {
 
 fn keep_drawing(canvas: HTMLCanvasElement) {
   pen = canvas.get_context("2d", alpha: false) else return
-  var left: F64? = none, last_frame = 0.0, drawn: (Int, F64)? = none
+  var left: F64? = none, last_frame = 0.0
+  @drawn = none
+  canvas.on_contextrestored(_ => @drawn = none)
   loop {
     now = await Window.next_frame()
-    if fit_to_screen(canvas) { drawn = none }
+    if fit_to_screen(canvas) { @drawn = none }
     if canvas.height == 0 { continue }
     scale = F64(canvas.height) / scene_height
     columns = F64(canvas.width) / scale
     from = follow(left, best_view(columns), (now - last_frame) / 1000.0)
     left = from
     last_frame = now
-    if drawn == (game.attempt.now.tick, from) { continue }
-    drawn = (game.attempt.now.tick, from)
+    if @drawn == (game.attempt.now.tick, from) { continue }
+    @drawn = (game.attempt.now.tick, from)
     pen.set_transform(scale, 0, 0, scale, -from * scale, 0)
     draw_stage(pen, game.cast, game.attempt, Span { from, to: from + columns })
   }

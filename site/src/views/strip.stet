@@ -37,7 +37,7 @@ pub view Strip() {
         height={scene_height.to_int_clamped() * pixels_per_column}
         role="img"
         aria-label="The print so far"
-        on.mount={darkroom.load(element)}
+        on.mount={load_paper(element)}
       ></canvas>
       <div class="slit" class.capped={not @aim.is_open} style.left="{percent(@aim.column)}%"></div>
       <div
@@ -51,4 +51,9 @@ pub view Strip() {
       }
     </figcaption>
   </figure>
+}
+
+fn load_paper(canvas: HTMLCanvasElement) {
+  darkroom.load(canvas)
+  canvas.on_contextrestored(_ => darkroom.print_film(canvas, game.cast, game.attempt.film))
 }

@@ -1,4 +1,4 @@
-import test_tabs { BrowserTab, css, wait }
+import test_tabs { BrowserTab, becomes_true, css, wait }
 import ../player { choose_class, cue, finish, headline, hold, open_game }
 
 with test_tabs
@@ -75,4 +75,21 @@ test "one button is enough for triplets and a camera that doubles back" {
   finish(tab)
   expect headline(tab) == "All three present!"
   expect tab.texts(css(".register h3")) == ["Wen Present", "Wei Present", "Win Present"]
+}
+
+// The album is on disk at once, but a browser that's killed can lose a minute of other saves.
+test "a browser that's killed after a print keeps its stars, and doesn't use its number again" {
+  set_time_limit(120s)
+  tab = open_game()
+  tab.click("Take the photograph")
+  wait(3.6s)
+  hold(tab, "space", 2.9s)
+  finish(tab)
+  expect becomes_true(10s, () => tab.is_visible("Open Infants, print no. 1"))
+  tab.store(:local, "progress", none)
+  tab.reload()
+  expect becomes_true(10s, () => tab.texts(css("[role=tab]"))[0] == "Infants ★★☆")
+  tab.click("Take the photograph")
+  finish(tab)
+  expect becomes_true(10s, () => tab.is_visible("Open Infants, print no. 2"))
 }

@@ -39,6 +39,12 @@ tested claim if @phase is :finished(print, _) {
   @attempt.is_over() and print.class == @class and print.outcome == Outcome.of(@attempt)
 }
 
+// No print in the album has more stars than its class shows, or a number that's still to be given.
+tested claim every print in album.newest_first {
+  print.outcome.stars() <= @progress.value.best(print.class)
+    and print.number <= @progress.value.prints_taken
+}
+
 task open_where_left_off { choose(@progress.value.class_to_try()) }
 
 // An attempt that's under way has to make its print first.

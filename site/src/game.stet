@@ -45,6 +45,16 @@ tested claim every print in album.newest_first {
     and print.number <= @progress.value.prints_taken
 }
 
+// A browser that's killed can lose a minute of saves, but the album is on disk at once.
+task recover_progress {
+  run while not album.newest_first.all(print => @progress.value.counts(print))
+
+  prints = album.newest_first
+  @progress.change(it => {
+    for print in prints { it.recover(print) }
+  })
+}
+
 task open_where_left_off { choose(@progress.value.class_to_try()) }
 
 // An attempt that's under way has to make its print first.

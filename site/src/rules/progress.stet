@@ -1,6 +1,7 @@
 // What's remembered from one visit to the next, apart from the prints themselves.
 import json { Json }
 import ./classes { Class }
+import ./print { Print }
 
 pub data Progress { best_stars: Map<Text, Int> = Map(), prints_taken: Int = 0 }
 pub Progress is Json
@@ -16,6 +17,22 @@ pub fn Progress.record(edit self, class: Class, stars: Int) -> Int {
   @best_stars[class.name] = max(@best(class), stars)
   @prints_taken += 1
   @prints_taken
+}
+
+pub fn Progress.counts(self, print: Print) -> Bool {
+  print.outcome.stars() <= @best(print.class) and print.number <= @prints_taken
+}
+
+// Takes in a print that was made before, and changes nothing if it's already counted.
+pub fn Progress.recover(edit self, print: Print) {
+  claim @prints_taken == max(old @prints_taken, print.number)
+  claim @best(print.class) == max((old self).best(print.class), print.outcome.stars())
+  claim every other: Class {
+    other == print.class or @best(other) == (old self).best(other)
+  }
+
+  @best_stars[print.class.name] = max(@best(print.class), print.outcome.stars())
+  @prints_taken = max(@prints_taken, print.number)
 }
 
 // The class to open the page on.

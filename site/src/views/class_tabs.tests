@@ -1,4 +1,4 @@
-import test_tabs { BrowserTab, becomes_true, css, wait }
+import test_tabs { BrowserTab, becomes_true, css, open_blank_tab, wait }
 import ../player { choose_class, cue, finish, headline, hold, open_game }
 
 with test_tabs
@@ -86,10 +86,14 @@ test "a browser that's killed after a print keeps its stars, and doesn't use its
   hold(tab, "space", 2.9s)
   finish(tab)
   expect becomes_true(10s, () => tab.is_visible("Open Infants, print no. 1"))
-  tab.store(:local, "progress", none)
-  tab.reload()
-  expect becomes_true(10s, () => tab.texts(css("[role=tab]"))[0] == "Infants ★★☆")
-  tab.click("Take the photograph")
-  finish(tab)
-  expect becomes_true(10s, () => tab.is_visible("Open Infants, print no. 2"))
+  tab.close()
+
+  reopened = open_blank_tab()
+  reopened.store(:local, "progress", none)
+  reopened.set_frame_rate(20)
+  reopened.visit("/")
+  expect becomes_true(10s, () => reopened.texts(css("[role=tab]"))[0] == "Infants ★★☆")
+  reopened.click("Take the photograph")
+  finish(reopened)
+  expect becomes_true(10s, () => reopened.is_visible("Open Infants, print no. 2"))
 }

@@ -1,5 +1,7 @@
-import test_tabs { BrowserTab, becomes_true, css, wait }
+import json
+import test_tabs { BrowserTab, becomes_true, css, role, wait }
 import ../player { choose_class, cue, finish, hold, open_game }
+import ../rules/outcome { Outcome }
 
 with test_tabs
 
@@ -98,4 +100,23 @@ test "older prints are shown when they're asked for" {
   expect tab.count(css(".album li")) == 6
   tab.click("Show older prints")
   expect tab.count(css(".album li")) == 7 and not tab.is_visible("Show older prints")
+}
+
+// Adds a print to the album as another tab would, but with no picture.
+fn add_print(tab: BrowserTab, number: Int) {
+  outcome = Outcome { lines: [], conduct: :caught, extra_faces: 0 }
+  print = Print { id: "p{number}", number, class: :infants, outcome }
+  tab.store_file("prints/{print.id}", json.encode(print).bytes)
+  expect becomes_true(5s, () => tab.has_text(css(".album"), print.title()))
+}
+
+test "the oldest print on show stays open when the photograph that was winding on is finished" {
+  set_time_limit(120s)
+  tab = open_game()
+  for number in 1..=6 { add_print(tab, number) }
+  tab.click("Take the photograph")
+  tab.click("Skip to the print")
+  tab.click("Open Infants, print no. 1")
+  expect becomes_true(30s, () => tab.texts(css(".album > h2")) == ["The album 7 prints"])
+  expect tab.is_visible(role(:dialog, "Infants, print no. 1"))
 }

@@ -120,3 +120,18 @@ test "the oldest print on show stays open when the photograph that was winding o
   expect becomes_true(30s, () => tab.texts(css(".album > h2")) == ["The album 7 prints"])
   expect tab.is_visible(role(:dialog, "Infants, print no. 1"))
 }
+
+test "whichever print is open, it stays open however many others arrive" {
+  set_time_limit(120s)
+  tab = open_game()
+  for number in 1..=6 { add_print(tab, number) }
+  title = "Infants, print no. {each(1, 4, 6)}"
+  tab.click("Open {title}")
+  for number in 7..=13 {
+    add_print(tab, number)
+    expect tab.is_visible(role(:dialog, title))
+  }
+
+  tab.click("Close")
+  expect lists(tab, [13, 12, 11, 10, 9, 8].map(number => "Infants, print no. {number}"))
+}

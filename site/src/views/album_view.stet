@@ -12,6 +12,7 @@ const page_size = 6
 
 pub view Album() {
   var shown = page_size
+  var open_id: Text? = none
   live prints = album.newest_first
 
   <section class="album" aria-label="The album" tabindex="-1">
@@ -20,7 +21,10 @@ pub view Album() {
       <p>"Every attempt leaves a print here, however it comes out."</p>
     }
     <ul>
-      for print in @prints[..min(@shown, @prints.size)] { <Entry print={print}/> }
+      // A print that's open stays, even if newer ones have pushed it off the page.
+      for i, print in @prints {
+        if i < @shown or @open_id == print.id { <Entry print={print} open_id={edit @open_id}/> }
+      }
     </ul>
     if @shown < @prints.size {
       <button on.click={@shown += page_size}>"Show older prints"</button>
@@ -28,15 +32,14 @@ pub view Album() {
   </section>
 }
 
-view Entry(print: Print) {
+view Entry(print: Print, edit open_id: Text?) {
   var picture: File? = none
-  var is_open = false
 
   task load_picture { @picture = await album.picture_of(print) }
 
   fn open() {
     game.pause()
-    @is_open = true
+    @open_id = print.id
   }
 
   action ask_to_throw_away() {
@@ -62,10 +65,10 @@ view Entry(print: Print) {
         "{headline(print.outcome)} " <span class="tally">{"★".repeat(print.outcome.stars())}</span>
       </small>
     </button>
-    if @is_open {
-      <dialog.Dialog class="viewer" aria-label={print.title()} on.close={@is_open = false}>
+    if @open_id == print.id {
+      <dialog.Dialog class="viewer" aria-label={print.title()} on.close={@open_id = none}>
         <PrintView print={print} picture={@picture}>
-          <button class="primary" autofocus on.click={@is_open = false}>"Close"</button>
+          <button class="primary" autofocus on.click={@open_id = none}>"Close"</button>
           <button class="ghost" on.click={ask_to_throw_away()}>
             <Icon name={icons.trash_2}/>"Throw away"
           </button>

@@ -1,4 +1,4 @@
-import test_tabs { BrowserTab, TestColor, css, wait }
+import test_tabs { BrowserTab, TestColor, becomes_true, css, wait }
 import ./player { choose_class, cue, finish, hold, open_game }
 
 with test_tabs
@@ -140,6 +140,31 @@ test "the sound stays off after a reload" {
   tab.click("Sound")
   tab.reload()
   expect tab.attribute("Sound", "aria-pressed") == "false"
+}
+
+test "the browser asks before a reload that would lose a print, and at no other time" {
+  set_time_limit(120s)
+  (presses, is_asked): (List<Text>, Bool) = each(
+    ([], false),
+    (["Take the photograph"], true),
+    (["Take the photograph", "Pause"], true),
+    (["Take the photograph", "Skip to the print"], true),
+  )
+  tab = open_game()
+  for button in presses { tab.click(button) }
+  tab.reload()
+  expect tab.browser_messages() == if is_asked { ["Leave site?"] } else { List<Text>() }
+}
+
+test "once its print is in the album, a photograph can be left without a question" {
+  set_time_limit(120s)
+  tab = open_game()
+  tab.click("Take the photograph")
+  finish(tab)
+  expect becomes_true(10s, () => tab.is_visible("Open Infants, print no. 1"))
+  wait(1s)
+  tab.reload()
+  expect tab.browser_messages().is_empty()
 }
 
 test "hiding the tab pauses the photograph" {

@@ -1,5 +1,6 @@
 // The attempt that's being played, and the clock that moves it on.
 import page
+import router
 import storage
 import ./album
 import ./art/cast { Cast }
@@ -154,4 +155,10 @@ task pause_when_away {
     await Window.wait_for(["blur", "visibilitychange"])
     pause()
   }
+}
+
+task ask_before_losing_print {
+  run while @is_under_way or album.keep.running
+
+  await router.ask_before_leaving("Leave before this photograph is in the album?")
 }

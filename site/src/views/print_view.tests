@@ -82,3 +82,16 @@ test "leaving too soon and never arriving has both marked absent, each for its o
   expect tab.attribute(css(".needle"), "style") == "left: 77%;"
   expect earned(tab).is_empty()
 }
+
+test "a face of believable width is present, however odd it looks" {
+  set_time_limit(120s)
+  tab = open_game()
+  tab.set_frame_rate(50)
+  tab.click("Take the photograph")
+  wait(2.9s)
+  hold(tab, "left", 0.24s)
+  wait(1s)
+  finish(tab)
+  expect register_lines(tab) == ["Alfie Present", "Archie Absent"]
+  expect tab.texts(css(".width")) == ["87% of true width"]
+}

@@ -1,0 +1,94 @@
+"""What the scripts have in common, which is playing the built site in Chromium."""
+import functools
+import http.server
+import json
+import os
+import shutil
+import signal
+import subprocess
+import sys
+import tempfile
+import threading
+
+HELPERS = """
+const find = selector => document.querySelector(selector)
+const until = async test => { while (!test()) await new Promise(requestAnimationFrame) }
+const press = async words => {
+  const button = () => [...document.querySelectorAll("button")].find(b => b.textContent.includes(words))
+  await until(button)
+  button().click()
+}
+"""
+
+
+class Browser:
+    """Talks to Chromium by its debugging protocol, which it reads on descriptor 3 and answers on 4."""
+
+    def __init__(self, program, profile):
+        flags = ["--headless", "--disable-gpu", "--remote-debugging-pipe", "--window-size=500,500"]
+        if os.getuid() == 0:
+            flags.append("--no-sandbox")
+        self.process = subprocess.Popen(
+            ["sh", "-c", 'exec "$@" 3<&0 4>&1 </dev/null >/dev/null 2>&1', "sh", program, *flags,
+             "--user-data-dir=" + profile],
+            stdin=subprocess.PIPE, stdout=subprocess.PIPE, start_new_session=True)
+        self.calls = 0
+        self.session = {}
+
+    def call(self, method, **params):
+        self.calls += 1
+        request = {"id": self.calls, "method": method, "params": params, **self.session}
+        self.process.stdin.write(json.dumps(request).encode() + b"\0")
+        self.process.stdin.flush()
+        while True:
+            reply = self.receive()
+            if reply.get("id") == self.calls:
+                assert "result" in reply and "exceptionDetails" not in reply["result"], reply
+                return reply["result"]
+
+    def receive(self):
+        message = b""
+        while (byte := self.process.stdout.read(1)) != b"\0":
+            assert byte, "Chromium has gone"
+            message += byte
+        return json.loads(message)
+
+    def open(self, address, helpers):
+        target = self.call("Target.createTarget", url="about:blank")["targetId"]
+        self.session = self.call("Target.attachToTarget", targetId=target, flatten=True)
+        self.call("Page.enable")
+        self.call("Page.addScriptToEvaluateOnNewDocument", source=HELPERS + helpers)
+        self.call("Page.navigate", url=address)
+
+    def run(self, code):
+        reply = self.call("Runtime.evaluate", expression=code, replMode=True, returnByValue=True)
+        return reply["result"].get("value")
+
+    def stop(self):
+        os.killpg(self.process.pid, signal.SIGKILL)
+        self.process.wait()
+
+
+def check_site(helpers, failures):
+    """Opens the site with the JavaScript in `helpers`, and exits with what `failures` yields."""
+    names = [os.environ.get("CHROME_PATH"), os.environ.get("CHROME"), "chromium", "google-chrome"]
+    program = next((shutil.which(name) for name in names if name and shutil.which(name)), None)
+    if not program:
+        with open(os.environ["SKIP_FILE"], "w") as reason:
+            reason.write("there's no Chromium")
+        return
+
+    handler = functools.partial(http.server.SimpleHTTPRequestHandler, directory=os.environ["SITE"])
+    server = http.server.ThreadingHTTPServer(("127.0.0.1", 0), handler)
+    threading.Thread(target=server.serve_forever, daemon=True).start()
+    signal.signal(signal.SIGALRM, lambda *_: sys.exit("the page never got to what the script was waiting for"))
+    signal.alarm(400)
+    with tempfile.TemporaryDirectory(ignore_cleanup_errors=True) as profile:
+        browser = Browser(program, profile)
+        try:
+            browser.open(f"http://127.0.0.1:{server.server_port}/", helpers)
+            found = list(failures(browser))
+        finally:
+            browser.stop()
+
+    sys.exit("\n".join(found) or 0)

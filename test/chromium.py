@@ -12,11 +12,44 @@ import threading
 
 HELPERS = """
 const find = selector => document.querySelector(selector)
+const all = selector => [...document.querySelectorAll(selector)]
+const texts = selector => all(selector).map(element => element.textContent.trim())
+const frames = async count => { while (count-- > 0) await new Promise(requestAnimationFrame) }
 const until = async test => { while (!test()) await new Promise(requestAnimationFrame) }
 const press = async words => {
-  const button = () => [...document.querySelectorAll("button")].find(b => b.textContent.includes(words))
+  const button = () => all("button").find(b => b.textContent.includes(words))
   await until(button)
   button().click()
+}
+
+// Takes a photograph, holding each [key, from, to] between those seconds. The page is handed its
+// frames one by one, a tenth of a second apart, so it plays out the same on any machine.
+const play = async (title, holds) => {
+  await press(title)
+  await until(() => find("#start"))
+  const realFrame = requestAnimationFrame, waiting = []
+  let now = Math.ceil(performance.now())
+  const frame = async () => {
+    for (const callback of waiting.splice(0)) callback(now)
+    now += 100
+    await new Promise(resolve => setTimeout(resolve))
+  }
+
+  window.requestAnimationFrame = callback => waiting.push(callback)
+  await new Promise(realFrame)
+  await press("Take the photograph")
+  await new Promise(realFrame)
+  await frame()
+  for (let tenths = 0; !find(".print-view"); tenths++) {
+    for (const [code, from, to] of holds) {
+      const type = { [from]: "keydown", [to]: "keyup" }[tenths / 10]
+      if (type) find(".page").dispatchEvent(new KeyboardEvent(type, { code, bubbles: true }))
+    }
+    await frame()
+  }
+
+  window.requestAnimationFrame = realFrame
+  await frame()
 }
 """
 
@@ -59,6 +92,11 @@ class Browser:
         self.call("Page.enable")
         self.call("Page.addScriptToEvaluateOnNewDocument", source=HELPERS + helpers)
         self.call("Page.navigate", url=address)
+
+    def reload(self):
+        self.call("Page.reload")
+        while self.receive().get("method") != "Page.loadEventFired":
+            pass
 
     def run(self, code):
         reply = self.call("Runtime.evaluate", expression=code, replMode=True, returnByValue=True)

@@ -50,10 +50,9 @@ MISHAPS = {
 # Each of these has to show what it did before, once it's restored, though the game is paused.
 CANVASES = ["#print", "#stage canvas"]
 RESTORED = """await (async canvas => {
-  const settled = async () => { for (let i = 0; i < 30; i++) await new Promise(requestAnimationFrame) }
-  await settled()
+  await frames(30)
   const before = await digest(canvas)
-  wipe(canvas); restore(canvas); await settled()
+  wipe(canvas); restore(canvas); await frames(30)
   return await digest(canvas) == before
 })"""
 

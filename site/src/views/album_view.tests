@@ -135,3 +135,11 @@ test "whichever print is open, it stays open however many others arrive" {
   tab.click("Close")
   expect lists(tab, [13, 12, 11, 10, 9, 8].map(number => "Infants, print no. {number}"))
 }
+
+test "a print whose picture was never stored says that it has none" {
+  tab = open_game()
+  add_print(tab, 1)
+  tab.click("Open Infants, print no. 1")
+  expect becomes_true(5s, () => tab.is_visible("This browser has no picture for this print."))
+  expect not tab.is_visible("Save")
+}

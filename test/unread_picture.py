@@ -3,28 +3,55 @@
 
 A page test has no way to fail a read, so this plays the built site in Chromium.
 """
+import itertools
+
 from chromium import check_site
 
 HELPERS = """
 // The next `sessionStorage.failures` reads of a picture fail.
-let reads = 0
+let reads = 0, lastRead
 const get = IDBObjectStore.prototype.get
 IDBObjectStore.prototype.get = function (key) {
   const request = get.call(this, key)
   if (String(key).startsWith("pictures/")) {
     reads++
+    lastRead = { store: this, key }
     for (const end of ["complete", "abort"]) this.transaction.addEventListener(end, () => reads--)
     if (sessionStorage.failures-- > 0) this.transaction.abort()
   }
   return request
 }
 
+// All that the page has said in place of a picture, even for an instant.
+const said = new Set()
+new MutationObserver(() => {
+  for (const words of texts(".frame p")) said.add(words)
+}).observe(document, { subtree: true, childList: true, characterData: true })
+
 const settled = async () => { do { await frames(5) } while (reads > 0); await frames(5) }
 const pictures = selector => all(selector).filter(picture => picture.naturalWidth > 0).length
 
+// A hasty player opens the print the moment that it's listed, before its picture has been read.
+if (sessionStorage.isHasty == "True") {
+  new MutationObserver((_, observer) => {
+    if (!find(".album li")) return
+    find(".album li button").click()
+    observer.disconnect()
+  }).observe(document, { subtree: true, childList: true })
+}
+
+const removePicture = async () => {
+  const { store, key } = lastRead
+  const opening = indexedDB.open(store.transaction.db.name)
+  await new Promise(resolve => opening.onsuccess = resolve)
+  const transaction = opening.result.transaction(store.name, "readwrite")
+  transaction.objectStore(store.name).delete(key)
+  await new Promise(resolve => transaction.oncomplete = resolve)
+}
+
 // Opens the album's print, and closes it again once it has been read.
 const look = async () => {
-  await press("print no. 1")
+  if (!find("dialog")) await press("print no. 1")
   await settled()
   await Promise.all(all(".album img").map(picture => picture.decode()))
   const seen = {
@@ -47,21 +74,34 @@ RECORD = {
 AS_USUAL = {**RECORD, "words": [], "pictures": [1, 2, 1], "buttons": ["Close", "Throw away", "Save"]}
 NO_PICTURE = {**RECORD, "pictures": [0, 0, 0], "buttons": ["Close", "Throw away"]}
 UNREAD = {**NO_PICTURE, "words": ["This picture couldn't be read just now."]}
+MISSING = {**NO_PICTURE, "words": ["This browser has no picture for this print."]}
 
 
-def reload(browser, failures):
-    browser.run(f"sessionStorage.failures = {failures}")
-    browser.reload()
-    browser.run("""await until(() => find(".album li")); await settled()""")
+def mishaps(browser, truth):
+    """However many reads fail, the print says so until one works, and never says anything else."""
+    for count, is_hasty in itertools.product([0, 1, 2, 3, 1000], [False, True]):
+        mishap = f"{count} reads fail" + (" and it's opened at once" if is_hasty else "")
+        browser.run(f"sessionStorage.failures = {count}; sessionStorage.isHasty = '{is_hasty}'")
+        browser.reload()
+        browser.run("""await until(() => find(".album li")); await settled()""")
+
+        # The picture is read once for the list, and again each time that the print is opened.
+        for opening in [1, 2, 3]:
+            seen = browser.run("await look()")
+            if seen != (UNREAD if opening < count else truth):
+                yield f"if {mishap}, opening {opening} shows {seen}"
+
+        for words in browser.run("[...said]"):
+            if words not in truth["words"] + (UNREAD["words"] if count > 0 else []):
+                yield f"if {mishap}, the page says: {words}"
 
 
 def failures(browser):
     browser.run("""await play("Infants", [["ArrowRight", 3.6, 6.5]])
       await until(() => find(".album img")); await frames(30)""")
-    for count, expected in [(1, AS_USUAL), (1000, UNREAD)]:
-        reload(browser, count)
-        if (seen := browser.run("await look()")) != expected:
-            yield f"if {count} reads fail, the print shows {seen}"
+    yield from mishaps(browser, AS_USUAL)
+    browser.run("await removePicture()")
+    yield from mishaps(browser, MISSING)
 
 
 check_site(HELPERS, failures)

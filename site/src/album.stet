@@ -29,6 +29,9 @@ pub action throw_away(print: Print) {
 }
 
 pub fn picture_of(print: Print) -> File? {
+  // A picture is only called missing when the browser has looked for it and says that it is.
+  claim (result is none) == Storage.get_file(picture_key(print)) returned :missing
+
   if await Storage.get_file(picture_key(print)) is :found(file) { file } else { none }
 }
 

@@ -24,6 +24,9 @@ import ./views/strip { Strip }
 claim before darkroom.develop(print) { game.record_print returned print }
 claim before album.keep(print, picture) { darkroom.develop(print) returned some(picture) }
 
+// Pictures are only read by `picture_of`, which has a claim of its own.
+claim never uses Storage.get_file except [album.picture_of]
+
 // Nothing but `tick` moves an attempt on, and the print is only drawn by that or from a film. Both
 // have claims of their own.
 claim never uses Attempt.step except [game.tick]

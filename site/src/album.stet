@@ -3,6 +3,9 @@ import storage
 import widgets/toasts
 import ./rules/print { Print }
 
+// What's known of a print's picture. One that's `unreadable` may be there all the same.
+pub type Picture = being_read | found(File) | missing | unreadable
+
 live records = storage.records<Print>("prints")
 
 pub live newest_first = @records.all.values().sorted_by(print => (-print.number, print.id[..]))
@@ -28,11 +31,17 @@ pub action throw_away(print: Print) {
   _ = await Storage.set_file(picture_key(print), none)
 }
 
-pub fn picture_of(print: Print) -> File? {
+pub fn picture_of(print: Print) -> Picture {
   // A picture is only called missing when the browser has looked for it and says that it is.
-  claim (result is none) == Storage.get_file(picture_key(print)) returned :missing
+  claim (result is :missing) == Storage.get_file(picture_key(print)) returned :missing
+  claim (result is :unreadable) == Storage.get_file(picture_key(print)) returned :failed(_)
+  claim result is not :being_read
 
-  if await Storage.get_file(picture_key(print)) is :found(file) { file } else { none }
+  match await Storage.get_file(picture_key(print)) {
+    :found(file) => :found(file)
+    :missing => :missing
+    :failed(_) => :unreadable
+  }
 }
 
 fn picture_key(print: Print) -> Text { "pictures/{print.id}" }

@@ -58,7 +58,8 @@ view Page() {
     <main>
       <ClassTabs/>
       <tabs.Panel id="classes">
-        if game.phase is :finished(print, picture) {
+        if game.phase is :finished(print, developed) {
+          picture: album.Picture = if developed is some(file) { :found(file) } else { :missing }
           <PrintView print={print} picture={picture}><WhatNext print={print}/></PrintView>
         } else {
           <Stage/>

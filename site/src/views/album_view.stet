@@ -1,7 +1,7 @@
 // The album, which is under the game.
 import icons { Icon }
 import widgets/dialog
-import ../album
+import ../album { Picture }
 import ../game
 import ../rules/print { Print }
 import ../rules/remarks { headline }
@@ -33,13 +33,19 @@ pub view Album() {
 }
 
 view Entry(print: Print, edit open_id: Text?) {
-  var picture: File? = none
+  var picture = Picture.being_read
 
-  task load_picture { @picture = await album.picture_of(print) }
+  task load_picture {
+    @picture = :being_read
+    @picture = await album.picture_of(print)
+  }
 
   fn open() {
     game.pause()
     @open_id = print.id
+
+    // A read that's still under way may yet fail, so that's tried again too.
+    if @picture is :unreadable | :being_read { load_picture.restart() }
   }
 
   action ask_to_throw_away() {
@@ -58,7 +64,7 @@ view Entry(print: Print, edit open_id: Text?) {
   <li>
     <button class="plain" aria-label="Open {print.title()}" on.click={open()}>
       <span class="picture">
-        if @picture is some(file) { <img file={file} alt=""/> }
+        if @picture is :found(file) { <img file={file} alt=""/> }
       </span>
       <b>{print.title()}</b>
       <small>

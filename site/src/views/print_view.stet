@@ -1,6 +1,7 @@
 // A finished print, with the register that was taken from it.
 import icons { Icon }
 import extra/zoomable { Zoomable }
+import ../album { Picture }
 import ../art/mount { margin, mount_height }
 import ../art/pupils { back_row_y }
 import ../rules/outcome { Line, Outcome, Star }
@@ -13,13 +14,16 @@ const close_up_size = 128.0
 const gauge_size = 80
 
 // `children` are more buttons.
-pub view PrintView(print: Print, picture: File?, children: view()) {
+pub view PrintView(print: Print, picture: Picture, children: view()) {
   <article class="print-view" aria-label={print.title()}>
     <div class="frame">
-      if picture is some(file) {
-        <Zoomable label="The print" fills={true}><img file={file} alt={print.title()}/></Zoomable>
-      } else {
-        <p>"This browser has no picture for this print."</p>
+      match picture {
+        :found(file) => {
+          <Zoomable label="The print" fills={true}><img file={file} alt={print.title()}/></Zoomable>
+        }
+        :missing => <p>"This browser has no picture for this print."</p>
+        :unreadable => <p>"This picture couldn't be read just now."</p>
+        :being_read => {}
       }
     </div>
     <div class="summary">
@@ -27,7 +31,7 @@ pub view PrintView(print: Print, picture: File?, children: view()) {
       <Stars outcome={print.outcome}/>
       <div class="row">
         children()
-        if picture is some(file) {
+        if picture is :found(file) {
           <button class="ghost" on.click={Files.download(file)}>
             <Icon name={icons.download}/>"Save"
           </button>
@@ -56,11 +60,11 @@ view Stars(outcome: Outcome) {
   </ul>
 }
 
-view RegisterLine(line: Line, picture: File?) {
+view RegisterLine(line: Line, picture: Picture) {
   live is_present = line.mark.verdict == :present
 
   <li class.present={@is_present}>
-    if picture is some(file) { <CloseUp line={line} file={file}/> }
+    if picture is :found(file) { <CloseUp line={line} file={file}/> }
     <h3>
       {line.name} " "
       <span class="stamp">

@@ -22,6 +22,18 @@ IDBObjectStore.prototype.get = function (key) {
   return request
 }
 
+// The list of prints is read all at once.
+let lostLists = 0
+const getAll = IDBObjectStore.prototype.getAll
+IDBObjectStore.prototype.getAll = function (...range) {
+  const request = getAll.apply(this, range)
+  if (sessionStorage.isListLost) {
+    this.transaction.addEventListener("abort", () => lostLists++)
+    this.transaction.abort()
+  }
+  return request
+}
+
 // All that the page has said in place of a picture, even for an instant.
 const said = new Set()
 new MutationObserver(() => {
@@ -96,12 +108,22 @@ def mishaps(browser, truth):
                 yield f"if {mishap}, the page says: {words}"
 
 
+def unread_list(browser):
+    browser.run("sessionStorage.isListLost = true")
+    browser.reload()
+    words = browser.run("""await until(() => lostLists > 0); await settled()
+      texts(".album > h2, .album > p")""")
+    if words != ["The album", "The album couldn't be read just now."]:
+        yield f"if the list of prints can't be read, the album says {words}"
+
+
 def failures(browser):
     browser.run("""await play("Infants", [["ArrowRight", 3.6, 6.5]])
       await until(() => find(".album img")); await frames(30)""")
     yield from mishaps(browser, AS_USUAL)
     browser.run("await removePicture()")
     yield from mishaps(browser, MISSING)
+    yield from unread_list(browser)
 
 
 check_site(HELPERS, failures)

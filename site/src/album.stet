@@ -10,6 +10,9 @@ live records = storage.records<Print>("prints")
 
 pub live newest_first = @records.all.values().sorted_by(print => (-print.number, print.id[..]))
 
+// The latest read of the list failed, so there may be more prints than those.
+pub live is_unreadable = @records.is_unavailable
+
 // The picture is stored first, so that the album never lists a print that it can't show.
 pub action keep(print: Print, picture: File) {
   queue if running

@@ -16,8 +16,13 @@ pub view Album() {
   live prints = album.newest_first
 
   <section class="album" aria-label="The album" tabindex="-1">
-    <h2>"The album " <small>{@prints.size.with_noun("print", "prints")}</small></h2>
-    if @prints.is_empty() {
+    <h2>
+      "The album "
+      if not album.is_unreadable { <small>{@prints.size.with_noun("print", "prints")}</small> }
+    </h2>
+    if album.is_unreadable {
+      <p>"The album couldn't be read just now."</p>
+    } else if @prints.is_empty() {
       <p>"Every attempt leaves a print here, however it comes out."</p>
     }
     <ul>

@@ -1,5 +1,5 @@
-import test_tabs { BrowserTab, css, wait }
-import ../player { begin, finish, hold, open_game, play }
+import test_tabs { BoundingBox, BrowserTab, becomes_true, css, wait }
+import ../player { begin, cue, finish, hold, open_game, play }
 import ../rules/pilot { Dash }
 
 with test_tabs
@@ -94,4 +94,40 @@ test "a face of believable width is present, however odd it looks" {
   finish(tab)
   expect register_lines(tab) == ["Alfie Present", "Archie Absent"]
   expect tab.texts(css(".width")) == ["87% of true width"]
+}
+
+fn contains(outer: BoundingBox, inner: BoundingBox) -> Bool {
+  outer.x <= inner.x
+    and inner.x + inner.width <= outer.x + outer.width
+    and outer.y <= inner.y
+    and inner.y + inner.height <= outer.y + outer.height
+}
+
+// The print in `holder` has all of its picture inside the window, and inside whatever could clip
+// it.
+fn shows_whole_picture(tab: BrowserTab, holder: Str, width: Int, height: Int) -> Bool {
+  picture = css("{holder} .frame img")
+  expect becomes_true(5s, () => tab.bounding_box(picture).height > 20.0)
+  wait(1s)
+  window = BoundingBox { x: 0.0, y: 0.0, width: F64(width), height: F64(height) }
+  [window, tab.bounding_box(css(holder)), tab.bounding_box(css("{holder} .frame"))].all(
+    outer => contains(outer, tab.bounding_box(picture))
+  )
+}
+
+test "on a sideways phone, a print appears with its picture in view, and Enter works as ever" {
+  set_time_limit(120s)
+  width = each(844, 568)
+  tab = open_game()
+  tab.resize(width, 320)
+  tab.click("Take the photograph")
+  finish(tab)
+  expect shows_whole_picture(tab, "[role=tabpanel]", width, 320)
+  tab.press("enter")
+  expect cue(tab) == "You're Alfie. Keep still until the light has passed."
+
+  tab.click("Open Infants, print no. 1")
+  expect shows_whole_picture(tab, "dialog", width, 320)
+  tab.press("enter")
+  expect not tab.is_visible(css("dialog")) and tab.is_focused("Open Infants, print no. 1")
 }

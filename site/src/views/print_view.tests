@@ -1,5 +1,6 @@
 import test_tabs { BoundingBox, BrowserTab, becomes_true, css, wait }
-import ../player { begin, cue, finish, hold, open_game, play }
+import ../player { begin, choose_class, cue, finish, hold, open_game, play }
+import ../rules/classes { Class }
 import ../rules/pilot { Dash }
 
 with test_tabs
@@ -130,4 +131,28 @@ test "on a sideways phone, a print appears with its picture in view, and Enter w
   expect shows_whole_picture(tab, "dialog", width, 320)
   tab.press("enter")
   expect not tab.is_visible(css("dialog")) and tab.is_focused("Open Infants, print no. 1")
+}
+
+// The infants' picture is the tallest for its width. The whole school's is the longest, and its
+// register needs the most room. The styles change at widths of 700 and 960, and a height of 480.
+test "in any window, however it's scrolled, a print appears with its picture in view" {
+  set_time_limit(120s)
+  class = each(Class.infants, Class.whole_school)
+  tab = open_game()
+  tab.set_frame_rate(10)
+  choose_class(tab, class.title)
+  for i, (width, height) in [
+    (320, 320), (320, 568), (701, 481), (960, 320), (961, 320), (961, 900), (1100, 480),
+    (1920, 320), (1920, 1080),
+  ] {
+    tab.resize(width, height)
+    tab.click(if i == 0 { "Take the photograph" } else { "Take it again" })
+    tab.click("Skip to the print")
+    if i % 2 == 1 { tab.scroll_by(css(".album > h2"), 0.0, 2000.0) }
+    finish(tab)
+    expect shows_whole_picture(tab, "[role=tabpanel]", width, height)
+    tab.click("Open {class.title}, print no. {i + 1}")
+    expect shows_whole_picture(tab, "dialog", width, height)
+    tab.press("enter")
+  }
 }

@@ -4,6 +4,7 @@
 .frame {
   grid-column: 1 / -1;
   height: clamp(150px, min(100svh - 385px, 42vw), 540px);
+  scroll-margin: 0.4rem;
   overflow: hidden;
   border-radius: 6px;
   background: #eadcbd;
@@ -69,4 +70,9 @@ h3 { display: flex; justify-content: space-between; align-items: center; font-si
   .register li { flex: 1; min-width: 0; max-width: 12rem }
   .close-up { width: 100% }
   h3 { flex-wrap: wrap }
+}
+
+/* On a phone that's held sideways, the buttons only fit in with the picture if they come first. */
+@media (max-height: 480px) {
+  .stars { order: 1 }
 }

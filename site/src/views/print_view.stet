@@ -1,4 +1,5 @@
 // A finished print, with the register that was taken from it.
+import browser
 import icons { Icon }
 import extra/zoomable { Zoomable }
 import ../album { Picture }
@@ -16,7 +17,7 @@ const gauge_size = 80
 // `children` are more buttons.
 pub view PrintView(print: Print, picture: Picture, children: view()) {
   <article class="print-view" aria-label={print.title()}>
-    <div class="frame">
+    <div class="frame" on.mount={await bring_into_view(element)}>
       match picture {
         :found(file) => {
           <Zoomable label="The print" fills={true}><img file={file} alt={print.title()}/></Zoomable>
@@ -44,6 +45,13 @@ pub view PrintView(print: Print, picture: Picture, children: view()) {
       }
     </ul>
   </article>
+}
+
+// The browser scrolls to the button that takes the focus, which in a short window hides the
+// picture.
+fn bring_into_view(frame: HTMLElement) {
+  await next_draw()
+  frame.scroll_into_view(block: :nearest)
 }
 
 view Stars(outcome: Outcome) {

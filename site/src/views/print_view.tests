@@ -124,13 +124,16 @@ test "on a sideways phone, a print appears with its picture in view, and Enter w
   tab.click("Take the photograph")
   finish(tab)
   expect shows_whole_picture(tab, "[role=tabpanel]", width, 320)
+  button = tab.bounding_box("Take it again")
+  expect button.y + button.height <= 320.0
   tab.press("enter")
   expect cue(tab) == "You're Alfie. Keep still until the light has passed."
 
   tab.click("Open Infants, print no. 1")
   expect shows_whole_picture(tab, "dialog", width, 320)
+  expect contains(tab.bounding_box(css("dialog")), tab.bounding_box("Close"))
   tab.press("enter")
-  expect not tab.is_visible(css("dialog")) and tab.is_focused("Open Infants, print no. 1")
+  expect not tab.is_visible(css("dialog")) and tab.is_focused("Carry on")
 }
 
 // The infants' picture is the tallest for its width. The whole school's is the longest, and its
@@ -155,4 +158,20 @@ test "in any window, however it's scrolled, a print appears with its picture in 
     expect shows_whole_picture(tab, "dialog", width, height)
     tab.press("enter")
   }
+}
+
+test "a print that's finished behind the album's has its picture in view once that's closed" {
+  set_time_limit(120s)
+  (width, height) = each((568, 320), (320, 500))
+  tab = open_game()
+  tab.resize(width, height)
+  tab.click("Take the photograph")
+  finish(tab)
+  tab.click("Take it again")
+  tab.click("Skip to the print")
+  tab.click("Open Infants, print no. 1")
+  expect becomes_true(30s, () => tab.texts(css(".album > h2")) == ["The album 2 prints"])
+  expect shows_whole_picture(tab, "dialog", width, height)
+  tab.press("enter")
+  expect shows_whole_picture(tab, "[role=tabpanel]", width, height)
 }

@@ -26,7 +26,7 @@ const press = async words => {
 // frames one by one, a tenth of a second apart, so it plays out the same on any machine.
 const play = async (title, holds) => {
   await press(title)
-  await until(() => find("#start"))
+  await frames(2)
   const realFrame = requestAnimationFrame, waiting = []
   let now = Math.ceil(performance.now())
   const frame = async () => {
@@ -37,7 +37,7 @@ const play = async (title, holds) => {
 
   window.requestAnimationFrame = callback => waiting.push(callback)
   await new Promise(realFrame)
-  await press("Take the photograph")
+  await press("Take")
   await new Promise(realFrame)
   await frame()
   for (let tenths = 0; !find(".print-view"); tenths++) {

@@ -32,6 +32,12 @@ pub fn mounted(paper: HTMLCanvasElement, print: Print) -> HTMLCanvasElement {
 }
 
 fn write_name(pen: Pen, print: Print, line: Line) {
+  // Whatever the reason for an absence, the mount has it, and it calls nobody else absent.
+  claim label.calls.size == 1
+  claim before label(_, _, _, words) {
+    words.starts_with(line.name) and words.ends_with(" (absent)") == (line.mark.verdict != :present)
+  }
+
   is_present = line.mark.verdict == :present
   words = "{line.name} {print.class.family}{if is_present { "" } else { " (absent)" }}"
   color = if is_present { brown_ink } else { "#a3271d" }

@@ -8,13 +8,14 @@ import json
 from chromium import check_site
 
 HELPERS = """
-// The words on the canvas that was last made into a picture.
-let mount
+// The words on the canvas that was last made into a picture, and each verdict as it's first given.
+let mount, announced = []
 const written = new WeakMap()
 const fillText = CanvasRenderingContext2D.prototype.fillText
 CanvasRenderingContext2D.prototype.fillText = function (words, ...place) {
   if (!written.has(this.canvas)) written.set(this.canvas, new Set())
   written.get(this.canvas).add(words.replace(/ +/g, " "))
+  if (/^[✓✗★]/.test(words) && !announced.includes(words)) announced.push(words)
   return fillText.call(this, words, ...place)
 }
 const toBlob = HTMLCanvasElement.prototype.toBlob
@@ -24,8 +25,9 @@ HTMLCanvasElement.prototype.toBlob = function (...options) {
 }
 
 const attempt = async (title, holds) => {
+  announced = []
   await play(title, holds)
-  return { register: texts(".register h3"), mount }
+  return { register: texts(".register h3"), mount, stage: announced }
 }
 """
 
@@ -40,34 +42,38 @@ CLASSES = {
     "Whole School": (1932, "Pockett", ["Alfie", "Archie", "Albert"]),
 }
 
-# Each has a class, the keys that are held and between which seconds, and who is then present.
+# Each has a class, the keys that are held and between which seconds, and what the stage should say.
 ATTEMPTS = [
-    ("Infants", [], ["Alfie"]),
-    ("Infants", [(RIGHT, 3.6, 6.5)], ["Alfie", "Archie"]),
-    # Alfie's face is there, but it's too wide.
-    ("Infants", [(RIGHT, 3.2, 6.1)], ["Archie"]),
-    ("Form I", [], ["Asha"]),
-    ("Form II", [], ["Tobi"]),
-    ("Form III", [], ["Dot"]),
-    ("Form IV", [(RIGHT, 4.8, 9.4)], ["Wen", "Wei"]),
-    ("Form V", [], ["Ivy"]),
-    ("Whole School", [], ["Alfie"]),
+    ("Infants", [], ["✓ Alfie", "✗ Archie"]),
+    ("Infants", [(RIGHT, 3.6, 6.5)], ["✓ Alfie", "✓ Archie"]),
+    ("Infants", [(RIGHT, 3.6, 5)], ["✓ Alfie", "★ Who?", "✗ Archie"]),
+    # A face is too wide in each of these, first in the spare gap and then in Alfie's place.
+    ("Infants", [(RIGHT, 3.6, 5), (RIGHT, 7, 8.5)], ["✓ Alfie", "✓ Archie"]),
+    ("Infants", [(RIGHT, 3.2, 6.1)], ["✗ Alfie", "✓ Archie"]),
+    ("Form I", [], ["✓ Asha", "✗ Anika"]),
+    ("Form II", [], ["✓ Tobi", "✗ Femi"]),
+    ("Form III", [], ["✓ Dot", "✗ Dora", "✗ Daisy"]),
+    ("Form IV", [(RIGHT, 4.8, 9.4)], ["✓ Wen", "✓ Wei", "✗ Win"]),
+    ("Form V", [], ["✓ Ivy", "✗ Iris", "✗ Ida"]),
+    ("Whole School", [], ["✓ Alfie", "✗ Archie", "✗ Albert"]),
 ]
 
 
-def expected(number, title, present):
+def expected(number, title, tags):
     year, family, names = CLASSES[title]
+    present = [name for name in names if "✓ " + name in tags]
     return {
         "register": [name + (" Present" if name in present else " Absent") for name in names],
         "mount": [f"{name} {family}" + ("" if name in present else " (absent)") for name in names]
         + [f"St Osyth's · {title} · {year}", f"No. {number}"],
+        "stage": tags,
     }
 
 
 def failures(browser):
-    for number, (title, holds, present) in enumerate(ATTEMPTS, 1):
+    for number, (title, holds, tags) in enumerate(ATTEMPTS, 1):
         seen = browser.run(f"await attempt({title!r}, {json.dumps(holds)})")
-        for part, truth in expected(number, title, present).items():
+        for part, truth in expected(number, title, tags).items():
             if seen[part] != truth:
                 yield f"attempt {number}: the {part} has {seen[part]}, and not {truth}"
 

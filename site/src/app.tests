@@ -1,5 +1,9 @@
 import test_tabs { BrowserTab, TestColor, becomes_true, css, wait }
-import ./player { choose_class, cue, finish, hold, open_game }
+import ./player { choose_class, cue, finish, hold, open_game, play }
+import ./rules/classes { Class }
+import ./rules/pilot { Dash }
+import ./rules/register { Mark }
+import ./rules/row { Gap }
 
 with test_tabs
 
@@ -105,6 +109,49 @@ test "the stage doesn't tick a face that's still being dragged out" {
     wait(50ms)
     expect stage_color(tab, 166, 112) != TestColor { r: 44, g: 107, b: 65, a: 255 }
   }
+}
+
+// The ticks at which the spare gap has its gold tag, of one in each tenth of a second.
+fn ticks_tagged(tab: BrowserTab, dashes: [Dash]) -> List<Int> {
+  var tagged = List<Int>()
+  for tick in 20..=2400 by 20 {
+    play(tab, dashes, from: tick - 20, until: tick)
+    if stage_color(tab, 634, 112) == TestColor { r: 255, g: 215, b: 94, a: 255 } {
+      tagged.push(tick)
+    }
+  }
+
+  tagged
+}
+
+const to_spare_gap = Dash { side: :right, from: 720, to: 1000 }
+
+test "a believable face in a spare gap is tagged from when the slit has passed it" {
+  set_time_limit(120s)
+  tab = open_game()
+  tab.click("Take the photograph")
+
+  // The face ends at column 696, which the slit reaches at tick 1414.
+  expect ticks_tagged(tab, [to_spare_gap]) == List.filled_by(50, i => 1420 + 20 * i)
+}
+
+test "a spare gap is never tagged if it's empty, or if the face there is too wide" {
+  set_time_limit(120s)
+  (dashes, found, stars): (List<Dash>, Mark, Int) = each(
+    ([], Mark { verdict: :absent }, 0),
+    (
+      [to_spare_gap, Dash { side: :right, from: 1400, to: 1700 }],
+      Mark { verdict: :too_wide, width: 59 },
+      2,
+    ),
+  )
+  expect register.mark(pilot.fly(Class.infants.sitting(), dashes).film, Gap { center: 676 })
+    == found
+  tab = open_game()
+  tab.click("Take the photograph")
+  expect ticks_tagged(tab, dashes).is_empty()
+  finish(tab)
+  expect tab.count(css(".stars .earned")) == stars
 }
 
 test "a glance is amber and then red, and stops at a prefect" {

@@ -15,6 +15,10 @@ import ./twin { draw_twin, head_of }
 const paper = "#fffaf0"
 
 pub fn draw_guides(pen: Pen, cast: Cast, attempt: Attempt, span: Span) {
+  claim before draw_extra_face(_, _, gap) {
+    every place in cast.sitting.places { place.gap != gap }
+  }
+
   for place in cast.sitting.places { draw_place(pen, attempt, place, span) }
   for gap in cast.sitting.spare_gaps() { draw_extra_face(pen, attempt, gap) }
   if not attempt.now.runner.is_up() {
@@ -42,6 +46,13 @@ fn draw_place(pen: Pen, attempt: Attempt, place: Place, span: Span) {
 }
 
 fn draw_extra_face(pen: Pen, attempt: Attempt, gap: Gap) {
+  // The tag promises a star, so it's only ever over a face that the register will count.
+  claim before draw_tag(_, _, _, _, x) {
+    x == F64(gap.center) and register.has_believable_face(attempt.film, gap)
+  }
+
+  claim draw_tag called == (register.ruling(attempt.film, gap)?.is_present == some(true))
+
   if not (register.ruling(attempt.film, gap)?.is_present else false) { return }
   draw_tag(pen, "★ Who?", "#ffd75e", ink, F64(gap.center), 112.0)
 }

@@ -1,14 +1,14 @@
 #!/usr/bin/env python3
-"""What the page says on its canvases has to agree with the register.
+"""What the page writes on its canvases, and the tunes that it plays, have to agree with the register.
 
-A page test can't read the words on a canvas, so this plays the built site in Chromium.
+A page test can't read the words on a canvas, or listen, so this plays the built site in Chromium.
 """
 import json
 
 from chromium import check_site
 
 HELPERS = """
-// The words on the canvas that was last made into a picture, and each verdict as it's first given.
+// The words on the canvas that was last made into a picture, and each tag and tune in turn.
 let mount, announced = []
 const written = new WeakMap()
 const fillText = CanvasRenderingContext2D.prototype.fillText
@@ -22,6 +22,25 @@ const toBlob = HTMLCanvasElement.prototype.toBlob
 HTMLCanvasElement.prototype.toBlob = function (...options) {
   mount = [...written.get(this)]
   return toBlob.apply(this, options)
+}
+
+// A tone's pitch slides from one value to another, and a tune is known by its last tone.
+const TUNES = { "1175-1175": "chime", "260-130": "absent tone", "1047-1047": "fanfare" }
+const setValueAtTime = AudioParam.prototype.setValueAtTime
+AudioParam.prototype.setValueAtTime = function (value, time) {
+  this.from = value
+  return setValueAtTime.call(this, value, time)
+}
+const rampTo = AudioParam.prototype.exponentialRampToValueAtTime
+AudioParam.prototype.exponentialRampToValueAtTime = function (value, time) {
+  this.to = value
+  return rampTo.call(this, value, time)
+}
+const start = OscillatorNode.prototype.start
+OscillatorNode.prototype.start = function (time) {
+  const tune = TUNES[`${this.frequency.from}-${this.frequency.to}`]
+  if (tune) announced.push(tune)
+  return start.call(this, time)
 }
 
 const attempt = async (title, holds) => {
@@ -62,11 +81,13 @@ ATTEMPTS = [
 def expected(number, title, tags):
     year, family, names = CLASSES[title]
     present = [name for name in names if "✓ " + name in tags]
+    # Each tag comes with its tune, and a full register ends with a fanfare.
+    stage = [part for tag in tags for part in ["absent tone" if tag[0] == "✗" else "chime", tag]]
     return {
         "register": [name + (" Present" if name in present else " Absent") for name in names],
         "mount": [f"{name} {family}" + ("" if name in present else " (absent)") for name in names]
         + [f"St Osyth's · {title} · {year}", f"No. {number}"],
-        "stage": tags,
+        "stage": stage + (["fanfare"] if present == names else []),
     }
 
 

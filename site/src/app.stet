@@ -8,6 +8,7 @@ import ./darkroom
 import ./game
 import ./rules/attempt { Attempt }
 import ./keyboard
+import ./rules/noises { noises }
 import ./rules/outcome { Outcome }
 import ./rules/print { Print }
 import ./rules/register
@@ -35,6 +36,17 @@ claim never uses printing.print_column except [darkroom.expose, darkroom.print_f
 
 // A face on an unfinished film can still grow, so the stage and the sounds only go by rulings.
 claim never uses register.mark except [Outcome.of]
+
+// The fanfare is only for a full register, and any other sound comes from the rules, by `tick`.
+claim never uses speaker.play except [game.tick, game.develop]
+
+claim before speaker.play(noise) {
+  if noise == :fanfare {
+    any game.record_print returned print { print.outcome.has(:full_register) }
+  } else {
+    any noises returned heard { heard.has(noise) }
+  }
+}
 
 view Page() {
   <div

@@ -139,6 +139,9 @@ fn tick() {
 
   claim Attempt.step.calls.size == 1 and darkroom.expose.calls.size <= 1
 
+  // Nothing is played but the noises of this very tick.
+  claim before speaker.play(noise) { last noises returned heard and heard.has(noise) }
+
   before = @attempt.now
   exposed = @attempt.step(if @phase == :playing { controls.held } else { none })
   if exposed is some(column) { darkroom.expose(@cast, column, @attempt.now) }

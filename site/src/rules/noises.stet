@@ -8,6 +8,12 @@ pub type Noise = clockwork | footstep | pop | ahem | glimpse | whistle | present
 
 // `before` is the instant before the attempt's latest step, which exposed the column `exposed`.
 pub fn noises(before: Instant, attempt: Attempt, exposed: Int?) -> List<Noise> {
+  // A chime is for a gap that has been ruled present, and the absent tone for one that has been
+  // ruled absent. The fanfare has to wait for the register.
+  claim if result.has(:present) { ruling_at(attempt, exposed) == some(true) }
+  claim if result.has(:absent) { ruling_at(attempt, exposed) == some(false) }
+  claim not result.has(:fanfare)
+
   now = attempt.now
   if now.is_caught {
     return if before.is_caught { [] } else { [:whistle] }
@@ -27,6 +33,11 @@ pub fn noises(before: Instant, attempt: Attempt, exposed: Int?) -> List<Noise> {
   if attempt.is_watched() and now.tick % 12 == 0 { heard.push(:glimpse) }
   if exposed is some(column) and verdict_at(attempt, column) is some(noise) { heard.push(noise) }
   heard
+}
+
+// Whether the gap that's nearest to a column has been ruled present, if it has been ruled on.
+spec fn ruling_at(attempt: Attempt, column: Int?) -> Bool? {
+  register.ruling(attempt.film, attempt.sitting.row.nearest_gap((try column) * 100))?.is_present
 }
 
 // A place is announced by the column that settles it.

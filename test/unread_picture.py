@@ -9,14 +9,14 @@ from chromium import check_site
 
 HELPERS = """
 // The next `sessionStorage.failures` reads of a picture fail.
-let reads = 0, lastRead
+let lastRead
 const get = IDBObjectStore.prototype.get
 IDBObjectStore.prototype.get = function (key) {
   const request = get.call(this, key)
   if (String(key).startsWith("pictures/")) {
-    reads++
-    lastRead = { store: this, key }
-    for (const end of ["complete", "abort"]) this.transaction.addEventListener(end, () => reads--)
+    for (const end of ["complete", "abort"]) {
+      this.transaction.addEventListener(end, () => lastRead = { store: this, key })
+    }
     if (sessionStorage.failures-- > 0) this.transaction.abort()
   }
   return request
@@ -40,7 +40,8 @@ new MutationObserver(() => {
   for (const words of texts(".frame p")) said.add(words)
 }).observe(document, { subtree: true, childList: true, characterData: true })
 
-const settled = async () => { do { await frames(5) } while (reads > 0); await frames(5) }
+const settled = async test => { await until(test); await frames(5) }
+const mayLeave = () => dispatchEvent(new Event("beforeunload", { cancelable: true }))
 const pictures = selector => all(selector).filter(picture => picture.naturalWidth > 0).length
 
 // A hasty player opens the print the moment that it's listed, before its picture has been read.
@@ -64,7 +65,7 @@ const removePicture = async () => {
 // Opens the album's print, and closes it again once it has been read.
 const look = async () => {
   if (!find("dialog")) await press("print no. 1")
-  await settled()
+  await settled(() => find("dialog .frame :is(p, img)"))
   await Promise.all(all(".album img").map(picture => picture.decode()))
   const seen = {
     words: texts("dialog .frame p"),
@@ -95,7 +96,7 @@ def mishaps(browser, truth):
         mishap = f"{count} reads fail" + (" and it's opened at once" if is_hasty else "")
         browser.run(f"sessionStorage.failures = {count}; sessionStorage.isHasty = '{is_hasty}'")
         browser.reload()
-        browser.run("""await until(() => find(".album li")); await settled()""")
+        browser.run("await settled(() => lastRead)")
 
         # The picture is read once for the list, and again each time that the print is opened.
         for opening in [1, 2, 3]:
@@ -111,15 +112,14 @@ def mishaps(browser, truth):
 def unread_list(browser):
     browser.run("sessionStorage.isListLost = true")
     browser.reload()
-    words = browser.run("""await until(() => lostLists > 0); await settled()
-      texts(".album > h2, .album > p")""")
+    words = browser.run("""await settled(() => lostLists > 0); texts(".album > h2, .album > p")""")
     if words != ["The album", "The album couldn't be read just now."]:
         yield f"if the list of prints can't be read, the album says {words}"
 
 
 def failures(browser):
     browser.run("""await play("Infants", [["ArrowRight", 3.6, 6.5]])
-      await until(() => find(".album img")); await frames(30)""")
+      await settled(() => find(".album img") && mayLeave())""")
     yield from mishaps(browser, AS_USUAL)
     browser.run("await removePicture()")
     yield from mishaps(browser, MISSING)

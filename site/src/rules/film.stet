@@ -32,6 +32,8 @@ pub fn Film.expose(edit self, column: Int, instant: Instant) -> Bool {
   true
 }
 
+pub fn Film.is_blank(self) -> Bool { @columns.all(column => column is none) }
+
 pub fn Film.is_exposed(self, from: Int, to: Int) -> Bool {
   for column in from..to {
     if @at(column) is none { return false }

@@ -12,6 +12,7 @@ pub view Strip() {
   live width = @sitting.row.width
   live passes = @sitting.camera.legs.filter(leg => leg.is_open)
   live aim = game.attempt.aim()
+  live is_blank = game.attempt.film.is_blank()
 
   fn percent(column: Int) -> F64 { F64(column) * 100.0 / F64(@width) }
 
@@ -26,9 +27,11 @@ pub view Strip() {
           <span class="arrow">
             if leg.side() == :left { "←" } else { "→" }
           </span>
-          <span>
-            if @passes.size > 1 { "Pass {i + 1}" } else { "Your print appears here" }
-          </span>
+          if @passes.size > 1 {
+            <span>"Pass {i + 1}"</span>
+          } else if @is_blank {
+            <span>"Your print appears here"</span>
+          }
         </div>
       }
       <canvas

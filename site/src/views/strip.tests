@@ -1,5 +1,5 @@
 import test_tabs { BrowserTab, css, wait }
-import ../player { choose_class, hold, open_game }
+import ../player { choose_class, finish, hold, open_game }
 
 with test_tabs
 
@@ -34,4 +34,17 @@ test "a blank print shows the camera's route" {
   choose_class(tab, "Whole School")
   expect tab.texts(css(".pass .arrow")) == ["→", "←", "→"]
   expect are_near(columns_of(tab, ".pass", 2496.0), [364.0, 2054.0, 1170.0])
+}
+
+test "the strip only says where the print will appear until the light starts" {
+  set_time_limit(120s)
+  tab = open_game()
+  for button in ["Take the photograph", "Take it again"] {
+    tab.click(button)
+    wait(1.4s)
+    expect tab.is_visible("Your print appears here")
+    wait(0.2s)
+    expect not tab.is_visible("Your print appears here")
+    finish(tab)
+  }
 }

@@ -2,8 +2,9 @@
 
 /* It's the color of the mount, so that a print of any length seems to fill it. */
 .frame {
+  --picture-height: clamp(150px, min(100svh - 385px, 42vw), 540px);
   grid-column: 1 / -1;
-  height: clamp(150px, min(100svh - 385px, 42vw), 540px);
+  height: var(--picture-height);
   scroll-margin: 0.4rem;
   overflow: hidden;
   border-radius: 6px;
@@ -12,7 +13,11 @@
 }
 
 .frame p { padding: 3rem 1rem; text-align: center }
-.frame :global(.zoomable-frame) { background: none }
+.frame :global(.zoomable-frame) { flex: 1; min-width: 0; min-height: 0; background: none }
+
+/* The zoom buttons have a margin of their own, so that they're never over the picture. */
+.frame :global(.zoomable) { display: flex }
+.frame :global(.zoomable-buttons) { position: static; flex-direction: column; align-self: end; margin: 4px }
 
 .summary { display: grid; gap: 0.7rem; align-content: start }
 
@@ -70,6 +75,13 @@ h3 { display: flex; justify-content: space-between; align-items: center; font-si
   .register li { flex: 1; min-width: 0; max-width: 12rem }
   .close-up { width: 100% }
   h3 { flex-wrap: wrap }
+}
+
+/* An upright phone has no width to spare, so the margin goes under the picture. */
+@media (max-width: 700px) and (min-height: 481px) {
+  .frame { height: calc(var(--picture-height) + 40px) }
+  .frame :global(.zoomable) { flex-direction: column }
+  .frame :global(.zoomable-buttons) { flex-direction: row }
 }
 
 /* On a phone that's held sideways, the buttons only fit in with the picture if they come first. */

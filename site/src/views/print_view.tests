@@ -105,7 +105,7 @@ fn contains(outer: BoundingBox, inner: BoundingBox) -> Bool {
 }
 
 // The print in `holder` has all of its picture inside the window, and inside whatever could clip
-// it.
+// it, with no button over any of it.
 fn shows_whole_picture(tab: BrowserTab, holder: Str, width: Int, height: Int) -> Bool {
   picture = css("{holder} .frame img")
   expect becomes_true(5s, () => tab.bounding_box(picture).height > 20.0)
@@ -113,7 +113,14 @@ fn shows_whole_picture(tab: BrowserTab, holder: Str, width: Int, height: Int) ->
   window = BoundingBox { x: 0.0, y: 0.0, width: F64(width), height: F64(height) }
   [window, tab.bounding_box(css(holder)), tab.bounding_box(css("{holder} .frame"))].all(
     outer => contains(outer, tab.bounding_box(picture))
-  )
+  ) and has_buttons_beside_picture(tab, holder)
+}
+
+fn has_buttons_beside_picture(tab: BrowserTab, holder: Str) -> Bool {
+  frame = tab.bounding_box(css("{holder} .frame"))
+  picture = tab.bounding_box(css("{holder} .frame img"))
+  tab.bounding_boxes(css("{holder} .frame button")).all(button => contains(frame, button))
+    and not tab.bounding_boxes(css("{holder} button")).any(button => button.overlaps(picture))
 }
 
 test "on a sideways phone, a print appears with its picture in view, and Enter works as ever" {
@@ -146,7 +153,7 @@ test "in any window, however it's scrolled, a print appears with its picture in 
   choose_class(tab, class.title)
   for i, (width, height) in [
     (320, 320), (320, 568), (701, 481), (960, 320), (961, 320), (961, 900), (1100, 480),
-    (1920, 320), (1920, 1080),
+    (1920, 320), (1920, 1080), (700, 481),
   ] {
     tab.resize(width, height)
     tab.click(if i == 0 { "Take the photograph" } else { "Take it again" })

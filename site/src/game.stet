@@ -12,6 +12,7 @@ import ./rules/noises { noises }
 import ./rules/outcome { Outcome }
 import ./rules/print { Print }
 import ./rules/progress { Progress }
+import ./rules/recording { Recorder }
 import ./rules/units { ticks_per_second }
 import ./speaker
 
@@ -27,8 +28,9 @@ pub live progress = storage.slot("progress", Progress {})
 
 pub var class = Class.infants
 pub var phase = Phase.ready
-pub var attempt = Attempt(Class.infants.sitting())
+var recorder = Recorder(Class.infants.sitting())
 
+pub live attempt = @recorder.attempt
 pub live cast = Cast(@class)
 
 pub live is_under_way = @phase is not :ready | :finished(_, _)
@@ -63,12 +65,12 @@ pub fn choose(next: Class) {
   if @is_under_way { return }
   @class = next
   @phase = :ready
-  @attempt = Attempt(@cast.sitting)
+  @recorder = Recorder(@cast.sitting)
 }
 
 pub fn start() {
   if @is_under_way { return }
-  @attempt = Attempt(@cast.sitting)
+  @recorder = Recorder(@cast.sitting)
   resume_at_stage()
 }
 
@@ -124,10 +126,11 @@ action develop() {
 // Takes the register, and remembers the stars.
 fn record_print() -> Print {
   claim result.class == old @class and result.outcome == Outcome.of(old @attempt)
+  claim result.holds == some(old @recorder.holds)
 
-  (taken, outcome) = (@class, Outcome.of(@attempt))
+  (taken, outcome, holds) = (@class, Outcome.of(@attempt), @recorder.holds)
   number = @progress.change(it => it.record(taken, outcome.stars()))
-  Print { id: page.uuid(), number, class: taken, outcome }
+  Print { id: page.uuid(), number, class: taken, outcome, holds }
 }
 
 fn tick() {
@@ -143,7 +146,7 @@ fn tick() {
   claim before speaker.play(noise) { last noises returned heard and heard.has(noise) }
 
   before = @attempt.now
-  exposed = @attempt.step(if @phase == :playing { controls.held } else { none })
+  exposed = @recorder.step(if @phase == :playing { controls.held } else { none })
   if exposed is some(column) { darkroom.expose(@cast, column, @attempt.now) }
   if @phase == :playing {
     for noise in noises(before, @attempt, exposed) { speaker.play(noise) }

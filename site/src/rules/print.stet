@@ -2,8 +2,17 @@
 import json { Json }
 import ./classes { Class }
 import ./outcome { Outcome }
+import ./recording { Hold }
 
-pub data Print { key id: Text, number: Int, class: Class, outcome: Outcome }
+// A print from before there were replays has no `holds`. One where nobody moved has an empty list.
+pub data Print {
+  key id: Text,
+  number: Int,
+  class: Class,
+  outcome: Outcome,
+  holds: List<Hold>? = none,
+}
+
 pub Print is Json
 
 pub fn Print.title(self) -> Text { "{@class.title}, print no. {@number}" }

@@ -2,6 +2,7 @@
 //
 // Time is counted in ticks. A position is counted in columns from the left, where a column of the
 // scene is as wide as a column of the print.
+import json { Json }
 
 pub const ticks_per_second = 200
 
@@ -15,6 +16,8 @@ pub table Side | sign: Int {
   left         | -1
   right        | 1
 }
+
+pub Side is Json
 
 pub fn ticks_in(time: Duration) -> Int { time.ms() * ticks_per_second / 1000 }
 

@@ -11,7 +11,9 @@ import ./keyboard
 import ./rules/noises { noises }
 import ./rules/outcome { Outcome }
 import ./rules/print { Print }
+import ./rules/recording { Recorder }
 import ./rules/register
+import ./rules/replay { Replay }
 import ./speaker
 import ./views/album_view { Album }
 import ./views/class_tabs { ClassTabs }
@@ -28,9 +30,10 @@ claim before album.keep(print, picture) { darkroom.develop(print) returned some(
 // Pictures are only read by `picture_of`, which has a claim of its own.
 claim never uses Storage.get_file except [album.picture_of]
 
-// Nothing but `tick` moves an attempt on, and the print is only drawn by that or from a film. Both
-// have claims of their own.
-claim never uses Attempt.step except [game.tick]
+// Nothing but `tick` moves the player's attempt on, and the print is only drawn by that or from a
+// film. Both have claims of their own. A replay has an attempt to itself.
+claim never uses Attempt.step except [game.tick, Replay.step]
+claim never uses Recorder.step except [game.tick]
 claim never uses darkroom.expose except [game.tick]
 claim never uses printing.print_column except [darkroom.expose, darkroom.print_film]
 

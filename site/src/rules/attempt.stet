@@ -48,7 +48,7 @@ pub type Attempt {
   // No glimpse is ever forgotten, so nothing can give "Never seen" to a child who was seen.
   claim every method { @ticks_seen >= old @ticks_seen }
 
-pub fn Attempt.new(sitting: Sitting) -> Attempt {
+pub fn Attempt.new(take sitting: Sitting) -> Attempt {
   claim identical(result.sitting, sitting) and result.now.tick == 0 and result.ticks_seen == 0
   claim result.now.runner.is_in(sitting.places[0].gap)
 

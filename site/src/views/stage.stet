@@ -1,18 +1,22 @@
 // The live view of the class, which scrolls to follow the runner.
 import browser
 import ../art/backdrop { scene_height }
-import ../art/pen { Span }
+import ../art/pen { Pen, Span }
 import ../art/scene { draw_stage }
 import ../art/twin { head_of }
 import ../controls
 import ../game
+import ../rules/attempt { Attempt }
 import ../rules/coach
 
 // More pixels than this for each of the page's cost time, and don't look any better.
 const highest_pixel_ratio = 2.0
 
-// The tick and the leftmost column that the canvas shows, or none if it's blank.
-var drawn: (Int, F64)? = none
+// How many times the browser has wiped a stage.
+var wipes = 0
+
+// `drawn` is the tick, the leftmost column and the count of wipes when the canvas was last drawn.
+type Viewport { left: F64? = none, last_frame: F64 = 0.0, drawn: (Int, F64, Int)? = none }
 
 pub view Stage() {
   <div id="stage" class="stage" class.paused={game.phase == :paused} tabindex="-1">
@@ -40,24 +44,40 @@ fn press(pointer: Int) {
 }
 
 fn keep_drawing(canvas: HTMLCanvasElement) {
-  pen = canvas.get_context("2d", alpha: false) else return
-  var left: F64? = none, last_frame = 0.0
-  @drawn = none
-  canvas.on_contextrestored(_ => @drawn = none)
+  pen = pen_for(canvas) else return
+  var viewport = Viewport {}
   loop {
     now = await Window.next_frame()
-    if fit_to_screen(canvas) { @drawn = none }
-    if canvas.height == 0 { continue }
-    scale = F64(canvas.height) / scene_height
-    columns = F64(canvas.width) / scale
-    from = follow(left, best_view(columns), (now - last_frame) / 1000.0)
-    left = from
-    last_frame = now
-    if @drawn == (game.attempt.now.tick, from) { continue }
-    @drawn = (game.attempt.now.tick, from)
-    pen.set_transform(scale, 0, 0, scale, -from * scale, 0)
-    draw_stage(pen, game.cast, game.attempt, Span { from, to: from + columns })
+    span = viewport.next_frame(canvas, pen, now, game.attempt, @wipes) else continue
+    draw_stage(pen, game.cast, game.attempt, span)
   }
+}
+
+fn pen_for(canvas: HTMLCanvasElement) -> Pen? {
+  canvas.on_contextrestored(_ => @wipes += 1)
+  canvas.get_context("2d", alpha: false)
+}
+
+// Follows the runner. If there's anything new to draw, it sets the pen and gives the columns in view.
+fn Viewport.next_frame(
+  edit self,
+  canvas: HTMLCanvasElement,
+  pen: Pen,
+  now: F64,
+  attempt: Attempt,
+  wipes: Int,
+) -> Span? {
+  if fit_to_screen(canvas) { @drawn = none }
+  if canvas.height == 0 { return none }
+  scale = F64(canvas.height) / scene_height
+  columns = F64(canvas.width) / scale
+  from = follow(@left, best_view(attempt, columns), (now - @last_frame) / 1000.0)
+  @left = from
+  @last_frame = now
+  if @drawn == (attempt.now.tick, from, wipes) { return none }
+  @drawn = (attempt.now.tick, from, wipes)
+  pen.set_transform(scale, 0, 0, scale, -from * scale, 0)
+  Span { from, to: from + columns }
 }
 
 // Returns true if the canvas had to change size, which wipes it.
@@ -72,11 +92,11 @@ fn fit_to_screen(canvas: HTMLCanvasElement) -> Bool {
 }
 
 // The leftmost column to show, when there's room for this many. It leaves more room ahead.
-fn best_view(columns: F64) -> F64 {
-  spare = F64(game.cast.sitting.row.width) - columns
+fn best_view(attempt: Attempt, columns: F64) -> F64 {
+  spare = F64(attempt.sitting.row.width) - columns
   if spare <= 0.0 { return spare / 2.0 }
-  behind = 0.5 - 0.14 * F64(coach.way_to_run(game.attempt).sign)
-  (head_of(game.attempt.now.runner).0 - columns * behind).clamp(0.0, spare)
+  behind = 0.5 - 0.14 * F64(coach.way_to_run(attempt).sign)
+  (head_of(attempt.now.runner).0 - columns * behind).clamp(0.0, spare)
 }
 
 // Eases toward the target, and lands on it exactly so that a still scene isn't drawn again.

@@ -5,14 +5,29 @@ import ../art/backdrop { scene_height }
 import ../art/printing { pixels_per_column }
 import ../darkroom
 import ../game
+import ../rules/attempt { Attempt }
 import ../rules/units { grains_per_column }
 
 pub view Strip() {
-  live sitting = game.cast.sitting
+  <Filmstrip attempt={game.attempt}>
+    <canvas
+      id="print"
+      width={game.cast.sitting.row.width * pixels_per_column}
+      height={scene_height.to_int_clamped() * pixels_per_column}
+      role="img"
+      aria-label="The print so far"
+      on.mount={load_paper(element)}
+    ></canvas>
+  </Filmstrip>
+}
+
+// `children` is the canvas.
+view Filmstrip(attempt: Attempt, children: view()) {
+  live sitting = attempt.sitting
   live width = @sitting.row.width
   live passes = @sitting.camera.legs.filter(leg => leg.is_open)
-  live aim = game.attempt.aim()
-  live is_blank = game.attempt.film.is_blank()
+  live aim = attempt.aim()
+  live is_blank = attempt.film.is_blank()
 
   fn percent(column: Int) -> F64 { F64(column) * 100.0 / F64(@width) }
 
@@ -34,19 +49,9 @@ pub view Strip() {
           }
         </div>
       }
-      <canvas
-        id="print"
-        width={@width * pixels_per_column}
-        height={scene_height.to_int_clamped() * pixels_per_column}
-        role="img"
-        aria-label="The print so far"
-        on.mount={load_paper(element)}
-      ></canvas>
+      children()
       <div class="slit" class.capped={not @aim.is_open} style.left="{percent(@aim.column)}%"></div>
-      <div
-        class="runner"
-        style.left="{percent(game.attempt.now.runner.x / grains_per_column)}%"
-      ></div>
+      <div class="runner" style.left="{percent(attempt.now.runner.x / grains_per_column)}%"></div>
     </div>
     <figcaption>
       for place in @sitting.places key place.name {

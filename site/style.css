@@ -28,11 +28,14 @@ button.ghost:hover { background: rgb(60 40 10 / 0.08) }
 
 h1, h2, h3, p { margin: 0 }
 
+/* A replay returns to the page as it was, so that mustn't scroll behind it. */
+:root:has(.replay) { overflow: hidden }
+
 .page { max-width: 1500px; margin: 0 auto; padding: 0.7rem 1.25rem 3rem; outline: none }
 
 .masthead { display: flex; flex-wrap: wrap; align-items: baseline; gap: 0 1rem; margin-bottom: 0.5rem }
 .masthead h1 { font-size: 1.9rem; letter-spacing: -0.01em }
-.masthead button { align-self: center; margin-inline-start: auto; background: none }
+.masthead button { align-self: center; margin-inline-start: auto }
 .masthead p { color: var(--faded-ink); font-style: italic }
 
 .below-stage { display: grid; grid-template-columns: 1fr min(42%, 30rem); gap: 1rem 2rem; margin-top: 1.1rem }

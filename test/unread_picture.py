@@ -84,8 +84,8 @@ RECORD = {
     "register": ["Alfie Present", "Archie Present"],
     "stars": ["Full register", "Never seen"],
 }
-AS_USUAL = {**RECORD, "words": [], "pictures": [1, 2, 1], "buttons": ["Close", "Throw away", "Save"]}
-NO_PICTURE = {**RECORD, "pictures": [0, 0, 0], "buttons": ["Close", "Throw away"]}
+AS_USUAL = {**RECORD, "words": [], "pictures": [1, 2, 1], "buttons": ["Close", "Throw away", "Watch it back", "Save"]}
+NO_PICTURE = {**RECORD, "pictures": [0, 0, 0], "buttons": ["Close", "Throw away", "Watch it back"]}
 UNREAD = {**NO_PICTURE, "words": ["This picture couldn't be read just now."]}
 MISSING = {**NO_PICTURE, "words": ["This browser has no picture for this print."]}
 

@@ -1,4 +1,3 @@
-import icons { Icon }
 import widgets/dialog
 import widgets/tabs
 import widgets/toasts
@@ -8,9 +7,11 @@ import ./darkroom
 import ./game
 import ./rules/attempt { Attempt }
 import ./keyboard
+import ./projector
 import ./rules/noises { noises }
 import ./rules/outcome { Outcome }
 import ./rules/print { Print }
+import ./rules/progress { Progress }
 import ./rules/recording { Recorder }
 import ./rules/register
 import ./rules/replay { Replay }
@@ -19,6 +20,8 @@ import ./views/album_view { Album }
 import ./views/class_tabs { ClassTabs }
 import ./views/deck { Deck }
 import ./views/print_view { PrintView }
+import ./views/replay_view { ReplayView }
+import ./views/sound_button { SoundButton }
 import ./views/stage { Stage }
 import ./views/strip { Strip }
 
@@ -26,6 +29,11 @@ import ./views/strip { Strip }
 // album keeps each print with its own picture.
 claim before darkroom.develop(print) { game.record_print returned print }
 claim before album.keep(print, picture) { darkroom.develop(print) returned some(picture) }
+
+// Nothing earns a print, a star or a number but the end of the player's own attempt.
+claim never uses Progress.record except [game.record_print]
+claim never uses game.record_print except [game.develop]
+claim never uses game.develop except [game.run_camera]
 
 // Pictures are only read by `picture_of`, which has a claim of its own.
 claim never uses Storage.get_file except [album.picture_of]
@@ -40,8 +48,8 @@ claim never uses printing.print_column except [darkroom.expose, darkroom.print_f
 // A face on an unfinished film can still grow, so the stage and the sounds only go by rulings.
 claim never uses register.mark except [Outcome.of]
 
-// The fanfare is only for a full register, and any other sound comes from the rules, by `tick`.
-claim never uses speaker.play except [game.tick, game.develop]
+// The fanfare is only for a full register, and any other sound comes from the rules, by a `tick`.
+claim never uses speaker.play except [game.tick, game.develop, projector.tick]
 
 claim before speaker.play(noise) {
   if noise == :fanfare {
@@ -61,14 +69,7 @@ view Page() {
     <header class="masthead">
       <h1>"Both Twins Present"</h1>
       <p>"One child, one slow camera, and a register to fill."</p>
-      <button
-        class="ghost icon"
-        aria-label="Sound"
-        aria-pressed={not speaker.muted.value}
-        on.click={speaker.toggle()}
-      >
-        <Icon name={if speaker.muted.value { icons.volume_x } else { icons.volume_2 }}/>
-      </button>
+      <SoundButton/>
     </header>
     <main>
       <ClassTabs/>
@@ -83,6 +84,7 @@ view Page() {
       </tabs.Panel>
       <Album/>
     </main>
+    if projector.reel is some(reel) { <ReplayView reel={reel}/> }
     <dialog.ConfirmDialog/>
     <toasts.ToastList/>
   </div>

@@ -22,7 +22,7 @@ pub type Phase = ready | playing | paused | hurrying | developing | finished(Pri
 const hurry = 7.0
 
 // A frame that takes longer than this, in milliseconds, slows the game instead of skipping it.
-const longest_frame = 100.0
+pub const longest_frame = 100.0
 
 pub live progress = storage.slot("progress", Progress {})
 

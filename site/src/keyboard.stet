@@ -2,10 +2,13 @@
 import browser
 import ./controls
 import ./game
+import ./projector
 import ./rules/coach
+import ./rules/units { ticks_per_tenth }
 
 pub fn key_down(event: KeyEvent) {
   if event.ctrl or event.meta or event.alt { return }
+  if projector.reel is not none { return work_replay(event) }
 
   // A key that's still down from before mustn't start a run, or press a button that has appeared.
   if event.repeat {
@@ -24,6 +27,19 @@ pub fn key_down(event: KeyEvent) {
     (:ready, "Space") if not is_on_button() => game.start()
     (:paused, "Escape") => game.resume()
     (:hurrying | :developing, "Space") => {}
+    else => return
+  }
+
+  event.prevent_default()
+}
+
+// Space plays and pauses whichever button has the focus, so that it works after any click.
+fn work_replay(event: KeyEvent) {
+  match event.code {
+    "Space" => if not event.repeat { projector.play_or_pause() }
+    "ArrowLeft" => projector.scrub_to(projector.replay.tick() - ticks_per_tenth)
+    "ArrowRight" => projector.scrub_to(projector.replay.tick() + ticks_per_tenth)
+    "Enter" if event.repeat => {}
     else => return
   }
 

@@ -69,3 +69,14 @@ pub fn winning_dashes(class: Class) -> (List<Dash>, Int) {
 
   panic("every class can be won")
 }
+
+// Takes a photograph with these holds, skips to its print, and starts its replay.
+pub fn watch_back(class: Class, dashes: [Dash]) -> BrowserTab {
+  tab = begin(class)
+  play(tab, dashes, until: (dashes.last()?.to else 0) + 10)
+  finish(tab)
+  tab.click("Watch it back")
+  tab
+}
+
+pub fn replay_time(tab: BrowserTab) -> Text { tab.texts(css(".time b")).join("") }

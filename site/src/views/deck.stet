@@ -45,7 +45,6 @@ view Paused() {
 view Playing() {
   live cue = coach.cue(game.attempt)
   live is_hurrying = game.phase != :playing
-  live suspicion = game.attempt.ticks_seen * 100 / patience
 
   <p class="cue" class.urgent={@cue is :stay_put | :take_cover | :caught} role="status">
     if @is_hurrying and @cue != :caught { "Winding on…" } else { {words_for(@cue)} }
@@ -53,12 +52,18 @@ view Playing() {
   <div class="row">
     <RunButton side={:left}/>
     <RunButton side={:right}/>
-    <label class="suspicion">"Suspicion" <progress max="100" value={@suspicion}></progress></label>
+    <Suspicion ticks_seen={game.attempt.ticks_seen}/>
     <button class="ghost" disabled={@is_hurrying} on.click={game.pause()}>"Pause"</button>
     <button class="ghost" disabled={@is_hurrying} on.click={game.skip_to_print()}>
       "Skip to the print"
     </button>
   </div>
+}
+
+pub view Suspicion(ticks_seen: Int) {
+  <label class="suspicion">
+    "Suspicion" <progress max="100" value={ticks_seen * 100 / patience}></progress>
+  </label>
 }
 
 view RunButton(side: Side) {

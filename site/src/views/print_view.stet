@@ -5,6 +5,8 @@ import extra/zoomable { Zoomable }
 import ../album { Picture }
 import ../art/mount { margin, mount_height }
 import ../art/pupils { back_row_y }
+import ../game
+import ../projector
 import ../rules/outcome { Line, Outcome, Star }
 import ../rules/print { Print }
 import ../rules/register { narrowest_face, widest_face }
@@ -32,6 +34,11 @@ pub view PrintView(print: Print, picture: Picture, children: view()) {
       <Stars outcome={print.outcome}/>
       <div class="row">
         children()
+        if print.holds is not none {
+          <button disabled={game.is_under_way} on.click={projector.watch_back(print)}>
+            "Watch it back"
+          </button>
+        }
         if picture is :found(file) {
           <button class="ghost" on.click={Files.download(file)}>
             <Icon name={icons.download}/>"Save"

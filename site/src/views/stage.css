@@ -17,3 +17,7 @@ canvas {
 @media (max-height: 480px) {
   canvas { height: calc(100svh - 128px) }
 }
+
+/* A replay's stage fills the room that it's given, and there's nothing to press on it. */
+.replayed { position: relative }
+.replayed canvas { position: absolute; height: 100%; cursor: auto; touch-action: auto }

@@ -6,6 +6,7 @@ import ../art/scene { draw_stage }
 import ../art/twin { head_of }
 import ../controls
 import ../game
+import ../projector
 import ../rules/attempt { Attempt }
 import ../rules/coach
 
@@ -34,6 +35,16 @@ pub view Stage() {
   </div>
 }
 
+pub view ReplayStage() {
+  <div class="stage replayed">
+    <canvas
+      role="img"
+      aria-label="{projector.cast.class.title}, as the photograph is taken"
+      on.mount={await keep_drawing_replay(element)}
+    ></canvas>
+  </div>
+}
+
 fn press(pointer: Int) {
   match game.phase {
     :ready => game.start()
@@ -53,12 +64,23 @@ fn keep_drawing(canvas: HTMLCanvasElement) {
   }
 }
 
+fn keep_drawing_replay(canvas: HTMLCanvasElement) {
+  pen = pen_for(canvas) else return
+  var viewport = Viewport {}
+  loop {
+    now = await Window.next_frame()
+    span = viewport.next_frame(canvas, pen, now, projector.replay.attempt, @wipes) else continue
+    draw_stage(pen, projector.cast, projector.replay.attempt, span)
+  }
+}
+
 fn pen_for(canvas: HTMLCanvasElement) -> Pen? {
   canvas.on_contextrestored(_ => @wipes += 1)
   canvas.get_context("2d", alpha: false)
 }
 
-// Follows the runner. If there's anything new to draw, it sets the pen and gives the columns in view.
+// Follows the runner. If there's anything new to draw, it sets the pen and gives the columns in
+// view.
 fn Viewport.next_frame(
   edit self,
   canvas: HTMLCanvasElement,

@@ -1,0 +1,99 @@
+// The replay that's being watched, and the clock that moves it on.
+import ./art/cast { Cast }
+import ./game { longest_frame }
+import ./rules/classes { Class }
+import ./rules/noises { noises }
+import ./rules/print { Print }
+import ./rules/recording { Hold }
+import ./rules/replay { Replay }
+import ./rules/units { ticks_per_second, ticks_per_tenth }
+import ./speaker
+
+pub data Reel { title: Text, class: Class }
+
+// What's on show, if anything. The other vars only matter while there's a reel.
+pub var reel: Reel? = none
+pub var replay = Replay(Class.infants.sitting(), [])
+pub var is_playing = false
+pub var is_half_speed = false
+
+pub live cast = Cast(@reel?.class else :infants)
+
+tested claim if @reel is some(reel) {
+  not game.is_under_way and @replay.attempt.sitting == reel.class.sitting()
+}
+
+pub fn watch_back(print: Print) {
+  if print.holds is some(holds) {
+    open(Reel { title: print.title(), class: print.class }, holds)
+  }
+}
+
+fn open(next: Reel, holds: [Hold]) {
+  if game.is_under_way { return }
+  speaker.wake()
+  @reel = next
+  @replay = Replay(next.class.sitting(), holds)
+  @is_half_speed = false
+  @is_playing = true
+}
+
+pub fn close() {
+  @reel = none
+  @is_playing = false
+}
+
+pub fn play_or_pause() {
+  if not @is_playing and @replay.attempt.is_over() { @replay.wind_to(0) }
+  @is_playing = not @is_playing
+}
+
+pub fn toggle_half_speed() { @is_half_speed = not @is_half_speed }
+
+pub fn jump_to(tick: Int) {
+  claim never uses speaker.play
+
+  @is_playing = false
+  @replay.wind_to(tick)
+}
+
+// The last tenth of a second is cut short, and landing anywhere in it counts as the end.
+pub fn scrub_to(tick: Int) {
+  end = @replay.last_tick()
+  jump_to(if tick >= end - end % ticks_per_tenth { end } else { tick })
+}
+
+task run_replay {
+  run while @is_playing
+
+  var last_frame = await Window.next_frame()
+  var ticks_due = 0.0
+  while not @replay.attempt.is_over() {
+    now = await Window.next_frame()
+    seconds = min(now - last_frame, longest_frame) / 1000.0
+    last_frame = now
+    ticks_due += seconds * F64(ticks_per_second) * (if @is_half_speed { 0.5 } else { 1.0 })
+    while ticks_due >= 1.0 and not @replay.attempt.is_over() {
+      tick()
+      ticks_due -= 1.0
+    }
+  }
+
+  @is_playing = false
+}
+
+fn tick() {
+  // Nothing is played but the noises of this very tick.
+  claim before speaker.play(noise) { last noises returned heard and heard.has(noise) }
+
+  before = @replay.attempt.now
+  exposed = @replay.step()
+  for noise in noises(before, @replay.attempt, exposed) { speaker.play(noise) }
+}
+
+task pause_when_away {
+  loop {
+    await Window.wait_for(["blur", "visibilitychange"])
+    @is_playing = false
+  }
+}

@@ -1,0 +1,64 @@
+.replay {
+  display: grid;
+  grid-template: auto clamp(150px, min(100svh - 370px, 80vw), 560px) auto minmax(9rem, 1fr) / minmax(0, 1fr);
+  gap: 0.6rem;
+  width: 100%;
+  max-width: none;
+  height: 100dvh;
+  max-height: none;
+  margin: 0;
+  padding: 0.6rem max(1.25rem, 50vw - 730px);
+  border: 0;
+  border-radius: 0;
+  background: var(--paper);
+  color: var(--ink);
+}
+
+.replay > :global(*) { margin: 0 }
+
+header, .transport, .readout { display: flex; align-items: center; gap: 0.5rem }
+
+h2 { flex: 1; font-size: 1.3rem; line-height: 1.2 }
+
+.kind {
+  padding: 0.15rem 0.5rem;
+  border-radius: 3px;
+  background: var(--ink);
+  color: var(--card-paper);
+  font-size: 0.85em;
+}
+
+.transport button { flex: none }
+.transport button[aria-pressed="true"] { background: var(--ink); color: var(--card-paper) }
+
+.slider { position: relative; flex: 1; min-width: 0 }
+.slider input { display: block; width: 100%; height: 44px; margin: 0; touch-action: none }
+
+/* Its width is fixed, so that the slider never moves under a thumb. */
+.time { flex: none; width: 7rem; text-align: end; white-space: nowrap; font-variant-numeric: lining-nums tabular-nums }
+
+.details { display: grid; gap: 0.6rem; align-content: start; min-height: 0 }
+
+.holding { flex: none; width: 8.5rem; padding: 0.3rem 0; border-radius: var(--radius); box-shadow: inset 0 0 0 1px var(--rule); color: var(--faded-ink); font-size: 0.95rem; text-align: center }
+.holding.held { background: var(--scarlet); box-shadow: none; color: white; font-weight: bold }
+
+@media (max-width: 700px), (max-height: 480px) {
+  .replay { gap: 0.4rem; padding: 0.4rem 0.6rem }
+  h2 { font-size: 1.05rem }
+  .time { width: 3.2rem }
+  .time small { display: none }
+}
+
+/* On an upright phone, the slider has a line to itself. */
+@media (max-width: 519px) {
+  .transport { flex-wrap: wrap; row-gap: 0 }
+  .slider { order: -1; flex-basis: 100% }
+  .time { margin-inline-start: auto }
+}
+
+/* On a phone that's held sideways, the rest goes beside the stage, and scrolls by itself. */
+@media (max-height: 480px) and (min-width: 520px) {
+  .replay { grid-template: auto minmax(0, 1fr) auto / minmax(0, 1fr) 31%; column-gap: 0.6rem }
+  .details { grid-area: 1 / 2 / -1; overflow-y: auto }
+  .readout { flex-wrap: wrap }
+}

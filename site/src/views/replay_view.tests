@@ -1,0 +1,166 @@
+import test_tabs { BrowserTab, becomes_true, css, role, wait }
+import ../player {
+  begin, choose_class, cue, finish, hold, open_game, play, replay_time, watch_back,
+}
+import ../rules/pilot { Dash }
+
+with test_tabs
+
+const clean_dash = Dash { side: :right, from: 720, to: 1300 }
+
+fn is_playing(tab: BrowserTab) -> Bool {
+  tab.attribute(css(".transport .primary"), "aria-label") == "Pause"
+}
+
+fn holding(tab: BrowserTab) -> Text { tab.texts(css(".holding")).join("") }
+fn suspicion(tab: BrowserTab) -> Text? { tab.attribute(css(".replay progress"), "value") }
+
+test "a replay keeps true speed after a skip, shows what was held, and starts over from its end" {
+  set_time_limit(120s)
+  tab = begin(:infants)
+  play(tab, [clean_dash], until: 1400)
+  finish(tab)
+  tab.click("Watch it back")
+  expect tab.texts(css(".replay h2")) == ["Replay Infants, print no. 1"]
+  for tenths in 1..=123 {
+    wait(100ms)
+    expect replay_time(tab) == "{tenths / 10}.{tenths % 10} s" and is_playing(tab)
+    expect holding(tab) == if 36 <= tenths < 65 { "Holding right →" } else { "Nothing held" }
+  }
+
+  wait(100ms)
+  expect not is_playing(tab) and replay_time(tab) == "12.3 s" and tab.value("Time") == "12.3"
+  tab.press("space")
+  wait(1s)
+  expect is_playing(tab) and replay_time(tab) == "1.0 s"
+}
+
+test "the arrows move a tenth of a second, and stop at either end" {
+  set_time_limit(120s)
+  tab = watch_back(:infants, [])
+  tab.press("space")
+  tab.press("left")
+  expect replay_time(tab) == "0.0 s" and not is_playing(tab)
+  for _ in 0..3 { tab.press("right") }
+  expect replay_time(tab) == "0.3 s"
+
+  // The slider has keys of its own, which mustn't move it a second time.
+  tab.press_in("Time", "left")
+  expect replay_time(tab) == "0.2 s" and tab.value("Time") == "0.2"
+  tab.type("Time", "12.2")
+  for _ in 0..3 { tab.press("right") }
+  expect replay_time(tab) == "12.3 s"
+  tab.press("left")
+  expect replay_time(tab) == "12.2 s"
+}
+
+test "Space plays and pauses whichever button has the focus, and there's a half speed" {
+  set_time_limit(120s)
+  tab = watch_back(:infants, [])
+  tab.click("Half speed")
+  wait(2s)
+  tab.key_down("space")
+  tab.key_repeat("space")
+  tab.key_up("space")
+  wait(2s)
+  expect replay_time(tab) == "1.0 s" and tab.attribute("Half speed", "aria-pressed") == "true"
+  tab.click("Half speed")
+  tab.click("Play")
+  wait(2s)
+  expect replay_time(tab) == "3.0 s"
+}
+
+test "leaving the window pauses a replay, and leaving the page asks nothing" {
+  set_time_limit(120s)
+  tab = watch_back(:infants, [])
+  wait(1s)
+  tab.hide()
+  wait(5s)
+  tab.show()
+  wait(1s)
+  expect replay_time(tab) == "1.0 s" and not is_playing(tab)
+  tab.click("Play")
+  wait(1s)
+  tab.reload()
+  expect tab.browser_messages().is_empty()
+}
+
+test "a print is watched from the album after a reload, with its pause left out" {
+  set_time_limit(120s)
+  tab = begin(:form_one)
+  wait(1s)
+  tab.press("escape")
+  wait(7s)
+  tab.click("Carry on")
+  play(tab, [Dash { side: :right, from: 700, to: 1520 }], from: 200, until: 1530)
+  seen = tab.attribute(css("progress"), "value")
+  finish(tab)
+  expect tab.count(css(".stars .earned")) == 1
+  wait(1s)
+  tab.reload()
+  choose_class(tab, "Form III")
+  tab.click("Open Form I, print no. 1")
+  tab.click("Watch it back")
+  expect tab.texts(css(".replay h2")) == ["Replay Form I, print no. 1"]
+  wait(3.4s)
+  expect holding(tab) == "Nothing held" and suspicion(tab) == "0"
+  wait(0.1s)
+  expect holding(tab) == "Holding right →"
+  wait(3s)
+  expect suspicion(tab) == seen and seen != "0"
+
+  tab.press("escape")
+  expect tab.count(css(".replay")) == 0 and tab.is_visible(role(:dialog, "Form I, print no. 1"))
+  expect tab.is_focused("Watch it back")
+  tab.click("Close")
+  expect tab.texts(css("[role=tab][aria-selected=true]")) == ["Form III ☆☆☆"]
+  expect tab.is_visible("Take the photograph")
+}
+
+test "watching a print back earns nothing, and Close returns to it" {
+  set_time_limit(120s)
+  tab = watch_back(:infants, [clean_dash])
+  progress = tab.stored(:local, "progress")
+  wait(13s)
+  tab.click("Close")
+  expect player.headline(tab) == "Both twins present!" and tab.count(css(".replay")) == 0
+  expect tab.texts(css(".album > h2")) == ["The album 1 print"]
+  expect tab.stored(:local, "progress") == progress and progress is not none
+}
+
+// This is how a print was kept before there were replays.
+const old_print = `{"id":"old","number":7,"class":"infants","outcome":{"lines":[{"name":"Alfie","column":208,"mark":{"verdict":"present","width":40}},{"name":"Archie","column":1144,"mark":{"verdict":"present","width":40}}],"conduct":"unseen","extra_faces":0}}`
+
+test "a print from before there were replays opens as it did" {
+  set_time_limit(120s)
+  tab = begin(:infants)
+  finish(tab)
+  tab.click("Save")
+  tab.store_file("pictures/old", tab.downloads()[0].body)
+  tab.store_file("prints/old", old_print.bytes)
+  wait(1s)
+  tab.reload()
+  tab.click("Open Infants, print no. 7")
+  expect becomes_true(5s, () => tab.is_visible(css("dialog .frame img")))
+  expect tab.texts(css(".register h3")) == ["Alfie Present", "Archie Present"]
+  expect tab.texts(css(".stars .earned b")) == ["Full register", "Never seen"]
+  expect tab.texts(css(".summary button")) == ["Close", "Throw away", "Save"]
+}
+
+test "a print can't be watched until the attempt that's under way has made its own" {
+  set_time_limit(120s)
+  tab = begin(:infants)
+  finish(tab)
+  tab.click("Take it again")
+  tab.click("Open Infants, print no. 1")
+  button = css("dialog button", text: "Watch it back")
+  expect tab.is_disabled(button) and cue(tab) == "Paused. Nobody move."
+  tab.click("Close")
+  tab.click("Skip to the print")
+  tab.click("Open Infants, print no. 1")
+  expect tab.is_disabled(button)
+  expect becomes_true(30s, () => tab.is_enabled(button))
+  expect becomes_true(5s, () => tab.texts(css(".album > h2")) == ["The album 2 prints"])
+  tab.click(button)
+  expect tab.texts(css(".replay h2")) == ["Replay Infants, print no. 1"]
+}

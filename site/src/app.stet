@@ -8,6 +8,7 @@ import ./game
 import ./rules/attempt { Attempt }
 import ./keyboard
 import ./projector
+import ./reprint { Reprint }
 import ./rules/noises { noises }
 import ./rules/outcome { Outcome }
 import ./rules/print { Print }
@@ -38,12 +39,12 @@ claim never uses game.develop except [game.run_camera]
 // Pictures are only read by `picture_of`, which has a claim of its own.
 claim never uses Storage.get_file except [album.picture_of]
 
-// Nothing but `tick` moves the player's attempt on, and the print is only drawn by that or from a
-// film. Both have claims of their own. A replay has an attempt to itself.
+// Nothing but `tick` moves the player's attempt on, and a print is only drawn by that or from a
+// film. Each of those has claims of its own. A replay has an attempt to itself.
 claim never uses Attempt.step except [game.tick, Replay.step]
 claim never uses Recorder.step except [game.tick]
 claim never uses darkroom.expose except [game.tick]
-claim never uses printing.print_column except [darkroom.expose, darkroom.print_film]
+claim never uses printing.print_column except [darkroom.expose, darkroom.print_film, Reprint.print_ahead]
 
 // A face on an unfinished film can still grow, so the stage and the sounds only go by rulings.
 claim never uses register.mark except [Outcome.of]

@@ -1,5 +1,5 @@
 import test_tabs { BoundingBox, BrowserTab, TestColor, css, wait }
-import ./player { begin, finish, hold, open_game, play, winning_dashes }
+import ./player { begin, finish, hold, open_game, play, watch_back, winning_dashes }
 import ./rules/classes { Class }
 import ./rules/film { Film }
 import ./rules/pilot { Dash }
@@ -8,14 +8,14 @@ import ./rules/units { Side }
 with test_tabs
 
 // Reads the print so far. Its height is 480, in the same units as its columns.
-data Paper { tab: BrowserTab, width: Int, box: BoundingBox }
+data Paper { tab: BrowserTab, canvas: Text, width: Int, box: BoundingBox }
 
-fn Paper.new(tab: BrowserTab, width: Int) -> Paper {
-  Paper { tab, width, box: tab.bounding_box(css("#print")) }
+fn Paper.new(tab: BrowserTab, width: Int, id: Str = "print") -> Paper {
+  Paper { tab, canvas: css("#{id}"), width, box: tab.bounding_box(css("#{id}")) }
 }
 
 fn Paper.at(self, x: F64, y: F64) -> TestColor {
-  @tab.color_at(css("#print"), x * @box.width / F64(@width), y * @box.height / 480.0)
+  @tab.color_at(@canvas, x * @box.width / F64(@width), y * @box.height / 480.0)
 }
 
 // The left half of a column.
@@ -179,4 +179,38 @@ test "the next attempt starts on a blank print" {
   tab.click("Take it again")
   wait(0.2s)
   expect printed(tab, 245, 100).a == 0
+}
+
+test "a replay's strip has just the columns exposed so far, whichever way it got there" {
+  set_time_limit(120s)
+  tab = watch_back(:form_four, [
+    Dash { side: :right, from: 920, to: 1880 },
+    Dash { side: :left, from: 3500, to: 4000 },
+  ])
+  strip = Paper(tab, 1872, id: "reprint")
+  names = css(".replay figcaption span")
+
+  // The slit sets off at 1.5 seconds, and covers 125 columns in each.
+  wait(2s)
+  tab.click("Pause")
+  wait(0.1s)
+  expect strip.has_only([(0, 63)]) and tab.texts(names) == ["Wen", "Wei", "Win"]
+
+  // The second pass sets off leftward at tick 2081, and covers 0.6 columns in each.
+  jumps: List<(Text, List<(Int, Int)>, List<Text>, Bool)> = [
+    ("20.3", [(0, 1872)], ["✓ Wen", "✓ Wei", "✗ Win"], true),
+    ("12", [(0, 676), (1680, 1872)], ["✓ Wen", "✓ Wei", "Win"], false),
+    ("0", [], ["Wen", "Wei", "Win"], false),
+    ("20.3", [(0, 1872)], ["✓ Wen", "✓ Wei", "✗ Win"], true),
+  ]
+  for (time, stretches, marks, is_suspected) in jumps {
+    tab.type("Time", time)
+    wait(0.1s)
+    expect strip.has_only(stretches) and tab.texts(names) == marks
+    expect (tab.attribute(css(".replay progress"), "value") != "0") == is_suspected
+  }
+
+  expect [156, 468, 884, 1196, 1508, 1716].filter(
+    center => is_scarlet(strip.column(center + 10, 238.0))
+  ) == [156, 1716]
 }

@@ -39,6 +39,12 @@ pub fn Replay.wind_to(edit self, tick: Int) {
   while @tick() < goal { _ = @step() }
 }
 
+pub fn Replay.at_end(self) -> Attempt {
+  var finished = self
+  finished.wind_to(@last_tick())
+  finished.attempt
+}
+
 // At any tick, a replay is the very attempt that the recorder had then, whatever was held after it.
 pub proof fn replays_are_true(then: recording.Recorder, replay: Replay) {
   require identical(replay.attempt.sitting, then.attempt.sitting)

@@ -42,6 +42,13 @@ h2 { flex: 1; font-size: 1.3rem; line-height: 1.2 }
 .holding { flex: none; width: 8.5rem; padding: 0.3rem 0; border-radius: var(--radius); box-shadow: inset 0 0 0 1px var(--rule); color: var(--faded-ink); font-size: 0.95rem; text-align: center }
 .holding.held { background: var(--scarlet); box-shadow: none; color: white; font-weight: bold }
 
+.details :global(.strip) { margin: 4px }
+
+@media (min-width: 701px) and (min-height: 481px) {
+  .details { grid-template: auto minmax(0, 1fr) / minmax(0, 1fr) min(42%, 30rem); column-gap: 2rem }
+  .details :global(.strip) { grid-area: 1 / 2 / -1 }
+}
+
 @media (max-width: 700px), (max-height: 480px) {
   .replay { gap: 0.4rem; padding: 0.4rem 0.6rem }
   h2 { font-size: 1.05rem }

@@ -7,6 +7,7 @@ import ../rules/units { Side, ticks_per_second, ticks_per_tenth, time_in_words }
 import ./deck { Suspicion }
 import ./sound_button { SoundButton }
 import ./stage { ReplayStage }
+import ./strip { ReplayStrip }
 
 pub view ReplayView(reel: Reel) {
   <dialog.Dialog
@@ -28,6 +29,7 @@ pub view ReplayView(reel: Reel) {
         <Held side={projector.replay.held()}/>
         <Suspicion ticks_seen={projector.replay.attempt.ticks_seen}/>
       </div>
+      <ReplayStrip/>
     </div>
   </dialog.Dialog>
 }

@@ -35,4 +35,4 @@ canvas { position: relative; display: block; width: 100%; height: auto }
 }
 
 figcaption { position: relative; height: 1.3rem; margin-top: 10px; font-size: 0.85rem; color: var(--ink) }
-figcaption span { position: absolute; translate: -50% }
+figcaption span { position: absolute; translate: -50%; white-space: nowrap }

@@ -5,7 +5,10 @@ import ../art/backdrop { scene_height }
 import ../art/printing { pixels_per_column }
 import ../darkroom
 import ../game
+import ../projector
+import ../reprint { Reprint }
 import ../rules/attempt { Attempt }
+import ../rules/register
 import ../rules/units { grains_per_column }
 
 pub view Strip() {
@@ -21,8 +24,39 @@ pub view Strip() {
   </Filmstrip>
 }
 
+// The stage may only have room for one place, so a replay's names have their marks here too.
+pub view ReplayStrip() {
+  var is_wiped = false
+
+  fn keep_printing(canvas: HTMLCanvasElement) {
+    pen = canvas.get_context("2d") else return
+    film = projector.replay.at_end().film
+    canvas.on_contextrestored(_ => @is_wiped = true)
+    loop {
+      var reprint = Reprint(film, canvas)
+      reprint.sheet.on_contextrestored(_ => @is_wiped = true)
+      @is_wiped = false
+      while not @is_wiped {
+        reprint.show(pen, projector.cast, projector.replay.attempt.film)
+        _ = await Window.next_frame()
+      }
+    }
+  }
+
+  <Filmstrip attempt={projector.replay.attempt} has_marks={true}>
+    <canvas
+      id="reprint"
+      width={projector.cast.sitting.row.width * pixels_per_column}
+      height={scene_height.to_int_clamped() * pixels_per_column}
+      role="img"
+      aria-label="The print so far"
+      on.mount={await keep_printing(element)}
+    ></canvas>
+  </Filmstrip>
+}
+
 // `children` is the canvas.
-view Filmstrip(attempt: Attempt, children: view()) {
+view Filmstrip(attempt: Attempt, children: view(), has_marks: Bool = false) {
   live sitting = attempt.sitting
   live width = @sitting.row.width
   live passes = @sitting.camera.legs.filter(leg => leg.is_open)
@@ -55,7 +89,12 @@ view Filmstrip(attempt: Attempt, children: view()) {
     </div>
     <figcaption>
       for place in @sitting.places key place.name {
-        <span style.left="{percent(place.gap.center)}%">{place.name}</span>
+        <span style.left="{percent(place.gap.center)}%">
+          if has_marks and register.ruling(attempt.film, place.gap) is some(ruling) {
+            if ruling.is_present { "✓ " } else { "✗ " }
+          }
+          {place.name}
+        </span>
       }
     </figcaption>
   </figure>

@@ -9,7 +9,7 @@ import ./rules/replay { Replay }
 import ./rules/units { ticks_per_second, ticks_per_tenth }
 import ./speaker
 
-pub data Reel { title: Text, class: Class }
+pub data Reel { title: Text, class: Class, holds: List<Hold> }
 
 // What's on show, if anything. The other vars only matter while there's a reel.
 pub var reel: Reel? = none
@@ -24,16 +24,14 @@ tested claim if @reel is some(reel) {
 }
 
 pub fn watch_back(print: Print) {
-  if print.holds is some(holds) {
-    open(Reel { title: print.title(), class: print.class }, holds)
-  }
+  open(Reel { title: print.title(), class: print.class, holds: print.holds else return })
 }
 
-fn open(next: Reel, holds: [Hold]) {
+fn open(next: Reel) {
   if game.is_under_way { return }
   speaker.wake()
   @reel = next
-  @replay = Replay(next.class.sitting(), holds)
+  @replay = Replay(next.class.sitting(), next.holds)
   @is_half_speed = false
   @is_playing = true
 }

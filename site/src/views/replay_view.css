@@ -34,19 +34,33 @@ h2 { flex: 1; font-size: 1.3rem; line-height: 1.2 }
 .slider { position: relative; flex: 1; min-width: 0 }
 .slider input { display: block; width: 100%; height: 44px; margin: 0; touch-action: none }
 
+/* The thumb's middle stops short of each end of the slider by half its width. */
+.marks { position: absolute; inset: 4px 8px; pointer-events: none }
+.marks span { position: absolute; translate: -50%; border: 5px solid transparent; border-top: 9px solid var(--scarlet); border-bottom: 0 }
+.marks .good { border-top-color: var(--pass) }
+
 /* Its width is fixed, so that the slider never moves under a thumb. */
 .time { flex: none; width: 7rem; text-align: end; white-space: nowrap; font-variant-numeric: lining-nums tabular-nums }
 
-.details { display: grid; gap: 0.6rem; align-content: start; min-height: 0 }
+/* These scroll by themselves, so that the stage stays in view as a moment is chosen. */
+.details { display: grid; grid-template-columns: minmax(0, 1fr); gap: 0.5rem; align-content: start; overflow: hidden auto }
 
 .holding { flex: none; width: 8.5rem; padding: 0.3rem 0; border-radius: var(--radius); box-shadow: inset 0 0 0 1px var(--rule); color: var(--faded-ink); font-size: 0.95rem; text-align: center }
 .holding.held { background: var(--scarlet); box-shadow: none; color: white; font-weight: bold }
+
+.moments { margin: 0; padding: 2px; list-style: none }
+.moments li { margin: 0 }
+.moments button { display: flex; gap: 0.6rem; align-items: baseline; width: 100%; padding: 0.3rem 0.5rem; text-align: start; white-space: normal }
+.moments button:hover, .moments [aria-current="true"] { background: rgb(60 40 10 / 0.1) }
+.moments b { flex: 0 0 2.9em; color: var(--scarlet); text-align: end; white-space: nowrap }
+.moments .good b { color: var(--pass) }
 
 .details :global(.strip) { margin: 4px }
 
 @media (min-width: 701px) and (min-height: 481px) {
   .details { grid-template: auto minmax(0, 1fr) / minmax(0, 1fr) min(42%, 30rem); column-gap: 2rem }
   .details :global(.strip) { grid-area: 1 / 2 / -1 }
+  .moments { overflow-y: auto }
 }
 
 @media (max-width: 700px), (max-height: 480px) {
@@ -63,9 +77,10 @@ h2 { flex: 1; font-size: 1.3rem; line-height: 1.2 }
   .time { margin-inline-start: auto }
 }
 
-/* On a phone that's held sideways, the rest goes beside the stage, and scrolls by itself. */
+/* On a phone that's held sideways, the rest goes beside the stage. */
 @media (max-height: 480px) and (min-width: 520px) {
   .replay { grid-template: auto minmax(0, 1fr) auto / minmax(0, 1fr) 31%; column-gap: 0.6rem }
-  .details { grid-area: 1 / 2 / -1; overflow-y: auto }
+  .details { grid-area: 1 / 2 / -1 }
   .readout { flex-wrap: wrap }
+  .moments { font-size: 0.9rem }
 }

@@ -3,6 +3,7 @@ import icons { Icon }
 import widgets/dialog
 import ../keyboard
 import ../projector { Reel }
+import ../rules/moments { KeyMoment, moments }
 import ../rules/units { Side, ticks_per_second, ticks_per_tenth, time_in_words }
 import ./deck { Suspicion }
 import ./sound_button { SoundButton }
@@ -10,6 +11,8 @@ import ./stage { ReplayStage }
 import ./strip { ReplayStrip }
 
 pub view ReplayView(reel: Reel) {
+  live listed = moments(reel.class.sitting(), reel.holds)
+
   <dialog.Dialog
     class="replay"
     aria-label="Replay: {reel.title}"
@@ -23,18 +26,19 @@ pub view ReplayView(reel: Reel) {
       <button on.click={projector.close()}>"Close"</button>
     </header>
     <ReplayStage/>
-    <Transport/>
+    <Transport marked={@listed}/>
     <div class="details">
       <div class="readout">
         <Held side={projector.replay.held()}/>
         <Suspicion ticks_seen={projector.replay.attempt.ticks_seen}/>
       </div>
       <ReplayStrip/>
+      <Moments listed={@listed}/>
     </div>
   </dialog.Dialog>
 }
 
-view Transport() {
+view Transport(marked: [KeyMoment]) {
   live tick = projector.replay.tick()
   live end = projector.replay.last_tick()
 
@@ -57,6 +61,14 @@ view Transport() {
       "Half speed"
     </button>
     <div class="slider">
+      <div class="marks" aria-hidden="true">
+        for i, moment in marked key i {
+          <span
+            class.good={moment.event is :present(_)}
+            style.left="{F64(moment.tick) * 100.0 / F64(@end - @end % ticks_per_tenth)}%"
+          ></span>
+        }
+      </div>
       <input
         type="range"
         aria-label="Time"
@@ -71,6 +83,25 @@ view Transport() {
     </div>
     <p class="time"><b>{time_in_words(@tick)}</b> <small>" of {time_in_words(@end)}"</small></p>
   </div>
+}
+
+view Moments(listed: [KeyMoment]) {
+  live latest = listed.find_last_where(moment => moment.tick <= projector.replay.tick())
+
+  <ol class="moments" aria-label="Moments">
+    for i, moment in listed key i {
+      <li>
+        <button
+          class="plain"
+          class.good={moment.event is :present(_)}
+          aria-current={@latest == i}
+          on.click={projector.jump_to(moment.tick)}
+        >
+          <b>{time_in_words(moment.tick)}</b> " " <span>{moment.event.in_words()}</span>
+        </button>
+      </li>
+    }
+  </ol>
 }
 
 view Held(side: Side?) {

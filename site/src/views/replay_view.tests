@@ -15,6 +15,8 @@ fn is_playing(tab: BrowserTab) -> Bool {
 fn holding(tab: BrowserTab) -> Text { tab.texts(css(".holding")).join("") }
 fn suspicion(tab: BrowserTab) -> Text? { tab.attribute(css(".replay progress"), "value") }
 
+fn listed(tab: BrowserTab) -> List<Text> { tab.texts(css(".moments button")) }
+
 test "a replay keeps true speed after a skip, shows what was held, and starts over from its end" {
   set_time_limit(120s)
   tab = begin(:infants)
@@ -30,6 +32,7 @@ test "a replay keeps true speed after a skip, shows what was held, and starts ov
 
   wait(100ms)
   expect not is_playing(tab) and replay_time(tab) == "12.3 s" and tab.value("Time") == "12.3"
+  expect tab.texts(css(".replay figcaption span")) == ["✓ Alfie", "✓ Archie"]
   tab.press("space")
   wait(1s)
   expect is_playing(tab) and replay_time(tab) == "1.0 s"
@@ -102,6 +105,7 @@ test "a print is watched from the album after a reload, with its pause left out"
   tab.click("Open Form I, print no. 1")
   tab.click("Watch it back")
   expect tab.texts(css(".replay h2")) == ["Replay Form I, print no. 1"]
+  expect listed(tab) == ["2.5 s Asha: present", "4.8 s Seen for 0.3 s", "13.8 s Anika: present"]
   wait(3.4s)
   expect holding(tab) == "Nothing held" and suspicion(tab) == "0"
   wait(0.1s)
@@ -163,4 +167,42 @@ test "a print can't be watched until the attempt that's under way has made its o
   expect becomes_true(5s, () => tab.texts(css(".album > h2")) == ["The album 2 prints"])
   tab.click(button)
   expect tab.texts(css(".replay h2")) == ["Replay Infants, print no. 1"]
+}
+
+const into_a_glance = Dash { side: :right, from: 640, to: 1230 }
+
+test "the moments are listed and marked, and choosing one pauses there" {
+  set_time_limit(120s)
+  tab = watch_back(:form_two, [into_a_glance])
+  expect listed(tab)
+    == ["2.5 s Tobi: present", "5.7 s Seen for 0.4 s", "6.1 s Caught", "15.2 s Femi: absent"]
+  track = tab.bounding_box(css(".marks"))
+  marks = tab.bounding_boxes(css(".marks span"))
+  expect marks.map(mark => ((mark.x + mark.width / 2.0 - track.x) / track.width * 165.0).floor())
+    == [25.0, 57.0, 61.0, 152.0]
+
+  for (moment, time, level) in [
+    ("6.1 s Caught", "6.1 s", "100"),
+    ("5.7 s Seen for 0.4 s", "5.7 s", "1"),
+    ("2.5 s Tobi: present", "2.5 s", "0"),
+  ] {
+    tab.click(moment)
+    wait(1s)
+    expect replay_time(tab) == time and not is_playing(tab) and suspicion(tab) == level
+    expect tab.texts(css(".moments [aria-current=true]")) == [moment]
+    tab.press("space")
+    expect is_playing(tab)
+  }
+}
+
+test "a replay keeps true speed after a catch, or half of it" {
+  set_time_limit(120s)
+  (is_halved, length) = each((false, 16.5s), (true, 33s))
+  tab = watch_back(:form_two, [into_a_glance])
+  tab.set_frame_rate(10)
+  if is_halved { tab.click("Half speed") }
+  wait(length - 0.1s)
+  expect is_playing(tab)
+  wait(0.3s)
+  expect not is_playing(tab) and replay_time(tab) == "16.5 s"
 }

@@ -8,11 +8,13 @@ import ../rules/row { Gap }
 import ../rules/sitting { Place }
 import ./backdrop { scene_height }
 import ./cast { Cast, scarlet }
+import ./lane { eye_level }
 import ./pen { Pen, Span, at, box, ink, label, line, oval, polygon, ring, shape }
 import ./pupils { back_row_y }
 import ./twin { draw_twin, head_of }
 
 const paper = "#fffaf0"
+const alarm = "#c0180f"
 
 pub fn draw_guides(pen: Pen, cast: Cast, attempt: Attempt, span: Span) {
   claim before draw_extra_face(_, _, gap) {
@@ -57,14 +59,28 @@ fn draw_extra_face(pen: Pen, attempt: Attempt, gap: Gap) {
   draw_tag(pen, "★ Who?", "#ffd75e", ink, F64(gap.center), 112.0)
 }
 
+// A replay points out each teacher who can see the runner, from the edge if they're out of view.
+pub fn draw_watchers(pen: Pen, attempt: Attempt, span: Span) {
+  for i, teacher in attempt.watchers() {
+    x = F64(teacher.column)
+    ring(pen, paper, 9.0, x, eye_level - 4.0, 40.0)
+    ring(pen, alarm, 5.0, x, eye_level - 4.0, 40.0)
+    words = if x < span.from { "← Sees you" } else if x > span.to { "Sees you →" } else { "Sees you" }
+
+    // The tag is under a teacher who's in view, and otherwise above the places' tags.
+    y = if span.touches(x, 0.0) { 144.0 } else { 64.0 + 32.0 * F64(i) }
+    draw_tag(pen, words, alarm, paper, min(max(x, span.from + 68.0), span.to - 68.0), y, width: 124.0)
+  }
+}
+
 // Each place that's out of view has its own height at the edge, so that no tag covers another.
 fn row_for(attempt: Attempt, place: Place) -> F64 {
   352.0 + 34.0 * F64(attempt.sitting.places.find(place) else 0)
 }
 
-fn draw_tag(pen: Pen, words: Str, color: Str, text_color: Str, x: F64, y: F64) {
-  box(pen, ink, x - 50.0, y - 15.0, 100.0, 30.0, radius: 15.0)
-  box(pen, color, x - 48.0, y - 13.0, 96.0, 26.0, radius: 13.0)
+fn draw_tag(pen: Pen, words: Str, color: Str, text_color: Str, x: F64, y: F64, width: F64 = 100.0) {
+  box(pen, ink, x - width / 2.0, y - 15.0, width, 30.0, radius: 15.0)
+  box(pen, color, x - width / 2.0 + 2.0, y - 13.0, width - 4.0, 26.0, radius: 13.0)
   label(pen, text_color, "bold 18px", words, x, y + 1.0)
 }
 
@@ -100,7 +116,7 @@ fn draw_porthole(pen: Pen, cast: Cast, attempt: Attempt) {
   oval(pen, if is_seen { "#ff9d8a" } else { "rgb(222 232 200 / 0.94)" }, x, y, 64.0, 64.0)
   draw_twin(pen, cast.twin, attempt.now)
   pen.restore()
-  ring(pen, if is_seen { "#c0180f" } else { paper }, 4.0, x, y, 62.0)
+  ring(pen, if is_seen { alarm } else { paper }, 4.0, x, y, 62.0)
 }
 
 fn draw_slit(pen: Pen, aim: Aim) {

@@ -1,7 +1,7 @@
 // One attempt at a photograph, which moves on a tick at a time.
 import ./camera { Aim, Camera }
 import ./film { Film, Instant }
-import ./lookout { Lookout, is_in_view }
+import ./lookout { Lookout, Teacher, is_in_view }
 import ./row { Gap, Row }
 import ./runner { Runner, holds_face }
 import ./sitting { Place, Sitting }
@@ -61,6 +61,8 @@ pub fn Attempt.aim(self) -> Aim { @sitting.camera.aim(@now.tick) }
 pub fn Attempt.is_over(self) -> Bool { @now.tick >= @sitting.camera.duration() }
 
 pub fn Attempt.is_watched(self) -> Bool { @sitting.lookout.is_watching(@now.runner, @now.tick) }
+
+pub fn Attempt.watchers(self) -> List<Teacher> { @sitting.lookout.watchers(@now.runner, @now.tick) }
 
 // Moves on by one tick, and returns the column that was exposed, if any.
 pub fn Attempt.step(edit self, held: Side?) -> Int? {

@@ -106,6 +106,16 @@ pub fn Lookout.is_watching(self, runner: Runner, tick: Size) -> Bool {
   @teachers.any(teacher => @sees(teacher, runner, tick))
 }
 
+// The teachers who can see the runner, for a replay to point out.
+pub fn Lookout.watchers(self, runner: Runner, tick: Size) -> List<Teacher> {
+  claim every teacher in result { @teachers.has(teacher) }
+  claim every teacher in @teachers {
+    result.has(teacher) == (is_in_glance(teacher, runner, tick) and not is_hidden(self, teacher, runner.x, tick))
+  }
+
+  @teachers.filter(teacher => @sees(teacher, runner, tick))
+}
+
 // No glance comes without a warning. All through the second before, the teacher is turning that way
 // or is already looking.
 pub proof fn glances_are_signaled(teacher: Teacher, side: Side, earlier: Size, tick: Size) {

@@ -1,3 +1,4 @@
+import ./classes { Class }
 import ./outcome { Conduct, Line }
 import ./register { Mark }
 
@@ -10,6 +11,14 @@ fn headline_for(verdicts: [Verdict], conduct: Conduct = :unseen) -> Text {
   })
 
   headline(Outcome { lines, conduct, extra_faces: 0 })
+}
+
+test "no two teachers of a class are described alike" {
+  sitting = each(Class.all).sitting()
+  teachers = sitting.lookout.teachers
+  expect Set.of(
+    teachers.map(teacher => "{whereabouts(teacher.column * 100 / sitting.row.width)}")
+  ).size == teachers.size
 }
 
 test "the headline names whoever is missing" {

@@ -17,6 +17,7 @@
 .replay > :global(*) { margin: 0 }
 
 header, .transport, .readout { display: flex; align-items: center; gap: 0.5rem }
+.readout { flex-wrap: wrap; row-gap: 0.2rem }
 
 h2 { flex: 1; font-size: 1.3rem; line-height: 1.2 }
 
@@ -48,9 +49,12 @@ h2 { flex: 1; font-size: 1.3rem; line-height: 1.2 }
 .holding { flex: none; width: 8.5rem; padding: 0.3rem 0; border-radius: var(--radius); box-shadow: inset 0 0 0 1px var(--rule); color: var(--faded-ink); font-size: 0.95rem; text-align: center }
 .holding.held { background: var(--scarlet); box-shadow: none; color: white; font-weight: bold }
 
+/* Its room is kept while it's empty, so that the moments never move under a thumb. */
+.sighting { flex: 1 0 9rem; min-height: 2.3em; align-content: center; color: var(--scarlet); font-size: 0.9rem; font-weight: bold; line-height: 1.15 }
+
 .moments { margin: 0; padding: 2px; list-style: none }
 .moments li { margin: 0 }
-.moments button { display: flex; gap: 0.6rem; align-items: baseline; width: 100%; padding: 0.3rem 0.5rem; text-align: start; white-space: normal }
+.moments button { display: flex; gap: 0.6rem; align-items: baseline; justify-content: start; width: 100%; padding: 0.3rem 0.5rem; text-align: start; white-space: normal }
 .moments button:hover, .moments [aria-current="true"] { background: rgb(60 40 10 / 0.1) }
 .moments b { flex: 0 0 2.9em; color: var(--scarlet); text-align: end; white-space: nowrap }
 .moments .good b { color: var(--pass) }
@@ -81,6 +85,6 @@ h2 { flex: 1; font-size: 1.3rem; line-height: 1.2 }
 @media (max-height: 480px) and (min-width: 520px) {
   .replay { grid-template: auto minmax(0, 1fr) auto / minmax(0, 1fr) 31%; column-gap: 0.6rem }
   .details { grid-area: 1 / 2 / -1 }
-  .readout { flex-wrap: wrap }
+  .details :global(.strip) { margin-inline: 10px }
   .moments { font-size: 0.9rem }
 }

@@ -4,6 +4,7 @@ import widgets/dialog
 import ../keyboard
 import ../projector { Reel }
 import ../rules/moments { KeyMoment, moments }
+import ../rules/remarks { sighting }
 import ../rules/units { Side, ticks_per_second, ticks_per_tenth, time_in_words }
 import ./deck { Suspicion }
 import ./sound_button { SoundButton }
@@ -31,6 +32,7 @@ pub view ReplayView(reel: Reel) {
       <div class="readout">
         <Held side={projector.replay.held()}/>
         <Suspicion ticks_seen={projector.replay.attempt.ticks_seen}/>
+        <p class="sighting" role="status">{sighting(projector.replay.attempt) else ""}</p>
       </div>
       <ReplayStrip/>
       <Moments listed={@listed}/>

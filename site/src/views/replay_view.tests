@@ -1,4 +1,4 @@
-import test_tabs { BrowserTab, becomes_true, css, role, wait }
+import test_tabs { BrowserTab, TestColor, becomes_true, css, role, wait }
 import ../player {
   begin, choose_class, cue, finish, hold, open_game, play, replay_time, watch_back,
 }
@@ -205,4 +205,45 @@ test "a replay keeps true speed after a catch, or half of it" {
   expect is_playing(tab)
   wait(0.3s)
   expect not is_playing(tab) and replay_time(tab) == "16.5 s"
+}
+
+// Whether the red of a tag is anywhere along this height of the stage, in each third of its width.
+fn tags_along(tab: BrowserTab, y: F64) -> List<Bool> {
+  stage = css(".replay .stage canvas")
+  box = tab.bounding_box(stage)
+  is_red = List.filled_by(30, i => {
+    tab.color_at(stage, (F64(i) + 0.5) * box.width / 30.0, y * box.height / 480.0)
+      == TestColor { r: 0xc0, g: 0x18, b: 0x0f, a: 255 }
+  })
+
+  is_red.chunks(10).map(third => third.has(true))
+}
+
+test "the teacher who sees the runner is pointed out, and not one behind a prefect" {
+  set_time_limit(120s)
+  tab = watch_back(:form_two, [into_a_glance])
+  tab.resize(1500, 700)
+  tab.click("5.7 s Seen for 0.4 s")
+  wait(1.5s)
+  expect tab.texts(css(".sighting")) == ["Seen by the teacher in the middle"]
+
+  // The whole class is in view, and the teacher at the left end is glancing too.
+  expect tags_along(tab, 154.0) == [false, true, false]
+  tab.press("left")
+  wait(0.5s)
+  expect tags_along(tab, 154.0) == [false, false, false]
+  expect not tab.has_text(css(".readout"), "Seen by")
+}
+
+test "a teacher who is off the screen is pointed out from its edge" {
+  set_time_limit(120s)
+  tab = watch_back(:form_one, [Dash { side: :right, from: 700, to: 1520 }])
+  tab.resize(390, 800)
+  tab.click("4.8 s Seen for 0.3 s")
+  wait(1.5s)
+  expect tab.texts(css(".sighting")) == ["Seen by the teacher on the right"]
+  expect tags_along(tab, 54.0) == [false, false, true]
+  tab.press("left")
+  wait(0.5s)
+  expect tags_along(tab, 54.0) == [false, false, false]
 }

@@ -1,6 +1,7 @@
 // The live view of the class, which scrolls to follow the runner.
 import browser
 import ../art/backdrop { scene_height }
+import ../art/guides { draw_watchers }
 import ../art/pen { Pen, Span }
 import ../art/scene { draw_stage }
 import ../art/twin { head_of }
@@ -71,6 +72,7 @@ fn keep_drawing_replay(canvas: HTMLCanvasElement) {
     now = await Window.next_frame()
     span = viewport.next_frame(canvas, pen, now, projector.replay.attempt, @wipes) else continue
     draw_stage(pen, projector.cast, projector.replay.attempt, span)
+    draw_watchers(pen, projector.replay.attempt, span)
   }
 }
 

@@ -1,12 +1,9 @@
 import ./attempt { Attempt }
 import ./classes { Class }
+import ./examples { hold }
 import ./pilot
 import ./recording { Recorder }
-import ./units { Side, ticks_in, time_in_words }
-
-fn hold(side: Side, from: Duration, to: Duration) -> Hold {
-  Hold { side, from: ticks_in(from), to: ticks_in(to) }
-}
+import ./units { Side, time_in_words }
 
 fn listed(class: Class, holds: [Hold]) -> List<Text> {
   moments(class.sitting(), holds)

@@ -98,4 +98,7 @@ view WhatNext(print: Print) {
   } else {
     <button class="primary" autofocus on.click={game.start()}>"Take it again"</button>
   }
+  if print.outcome.stars() == 0 {
+    <button on.click={projector.show_how(print.class)}>"Show me how"</button>
+  }
 }

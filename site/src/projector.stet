@@ -1,7 +1,8 @@
-// The replay that's being watched, and the clock that moves it on.
+// The replay or the example that's being watched, and the clock that moves it on.
 import ./art/cast { Cast }
 import ./game { longest_frame }
 import ./rules/classes { Class }
+import ./rules/examples { example }
 import ./rules/noises { noises }
 import ./rules/print { Print }
 import ./rules/recording { Hold }
@@ -9,7 +10,12 @@ import ./rules/replay { Replay }
 import ./rules/units { ticks_per_second, ticks_per_tenth }
 import ./speaker
 
-pub data Reel { title: Text, class: Class, holds: List<Hold> }
+pub table Kind | title: Str {
+  replay       | "Replay"
+  example      | "Example"
+}
+
+pub data Reel { kind: Kind, title: Text, class: Class, holds: List<Hold> }
 
 // What's on show, if anything. The other vars only matter while there's a reel.
 pub var reel: Reel? = none
@@ -24,7 +30,16 @@ tested claim if @reel is some(reel) {
 }
 
 pub fn watch_back(print: Print) {
-  open(Reel { title: print.title(), class: print.class, holds: print.holds else return })
+  open(Reel {
+    kind: :replay,
+    title: print.title(),
+    class: print.class,
+    holds: print.holds else return,
+  })
+}
+
+pub fn show_how(class: Class) {
+  open(Reel { kind: :example, title: class.title, class, holds: example(class) })
 }
 
 fn open(next: Reel) {

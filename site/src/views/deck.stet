@@ -2,6 +2,7 @@
 import icons { Icon }
 import ../controls
 import ../game
+import ../projector
 import ../rules/attempt { patience }
 import ../rules/briefings { advice, predicament }
 import ../rules/coach { Cue }
@@ -24,6 +25,7 @@ view Briefing() {
     <button class="primary" id="start" autofocus on.click={game.start()}>
       "Take the photograph"
     </button>
+    <button on.click={projector.show_how(game.class)}>"Show me how"</button>
     <p class="keys">
       <b>"Hold"</b> " "
       <span class="wide-only"><kbd>"Space"</kbd> <kbd>"←"</kbd> <kbd>"→"</kbd> " or "</span>

@@ -1,4 +1,4 @@
-// A replay, which fills the window and leaves the page behind it just as it was.
+// A replay or an example, which fills the window and leaves the page behind it just as it was.
 import icons { Icon }
 import widgets/dialog
 import ../keyboard
@@ -16,13 +16,13 @@ pub view ReplayView(reel: Reel) {
 
   <dialog.Dialog
     class="replay"
-    aria-label="Replay: {reel.title}"
+    aria-label="{reel.kind.title}: {reel.title}"
     on.close={projector.close()}
     on.keydown={keyboard.key_down(event)}
     on.keyup.space.prevent={}
   >
     <header>
-      <h2><span class="kind">"Replay"</span> " {reel.title}"</h2>
+      <h2><span class="kind">{reel.kind.title}</span> " {reel.title}"</h2>
       <SoundButton/>
       <button on.click={projector.close()}>"Close"</button>
     </header>

@@ -78,6 +78,15 @@ const look = async () => {
   await until(() => !find("dialog"))
   return seen
 }
+
+// Opens the album's print, and watches it back until the runner sets off.
+const watch = async () => {
+  await press("print no. 1")
+  await settled(() => find("dialog .frame p"))
+  await press("Watch it back")
+  await until(() => find(".holding.held"))
+  return [...texts("dialog .frame p"), ...texts(".moments button")]
+}
 """
 
 RECORD = {
@@ -109,6 +118,15 @@ def mishaps(browser, truth):
                 yield f"if {mishap}, the page says: {words}"
 
 
+def replay_without_picture(browser):
+    for count, state in [(1000, UNREAD), (0, MISSING)]:
+        browser.run(f"sessionStorage.failures = {count}; sessionStorage.isHasty = 'False'")
+        browser.reload()
+        seen = browser.run("await watch()")
+        if seen != state["words"] + ["3.0 s Alfie: present", "10.4 s Archie: present"]:
+            yield f"with no picture, a print and its replay say {seen}"
+
+
 def unread_list(browser):
     browser.run("sessionStorage.isListLost = true")
     browser.reload()
@@ -123,6 +141,7 @@ def failures(browser):
     yield from mishaps(browser, AS_USUAL)
     browser.run("await removePicture()")
     yield from mishaps(browser, MISSING)
+    yield from replay_without_picture(browser)
     yield from unread_list(browser)
 
 

@@ -11,7 +11,7 @@ button.run.held { background: var(--scarlet); color: white }
 progress { height: 0.6rem; background: var(--rule) }
 progress::-webkit-progress-bar { background: var(--rule) }
 
-.keys { margin-inline-start: 0.5rem; color: var(--faded-ink) }
+.keys { color: var(--faded-ink) }
 kbd { margin-inline: 0.1rem; border: 1px solid #a8977a; background: var(--card-paper); color: var(--ink) }
 
 /* Two lines are kept for the cue, so that the buttons never move out from under a thumb. */

@@ -44,7 +44,12 @@ claim never uses Storage.get_file except [album.picture_of]
 claim never uses Attempt.step except [game.tick, Replay.step]
 claim never uses Recorder.step except [game.tick]
 claim never uses darkroom.expose except [game.tick]
-claim never uses printing.print_column except [darkroom.expose, darkroom.print_film, Reprint.print_ahead]
+
+claim never uses printing.print_column except [
+  darkroom.expose,
+  darkroom.print_film,
+  Reprint.print_ahead,
+]
 
 // A face on an unfinished film can still grow, so the stage and the sounds only go by rulings.
 claim never uses register.mark except [Outcome.of]

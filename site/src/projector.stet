@@ -25,8 +25,11 @@ pub var is_half_speed = false
 
 pub live cast = Cast(@reel?.class else :infants)
 
+// What's playing is the reel that's on show, and never while there's a photograph to take.
 tested claim if @reel is some(reel) {
-  not game.is_under_way and @replay.attempt.sitting == reel.class.sitting()
+  not game.is_under_way
+    and @replay.attempt.sitting == reel.class.sitting()
+    and @replay.holds == reel.holds
 }
 
 pub fn watch_back(print: Print) {

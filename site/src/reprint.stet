@@ -24,7 +24,8 @@ pub fn Reprint.new(take film: Film, strip: HTMLCanvasElement) -> Reprint {
   sheet.height = strip.height
   strip.get_context("2d")?.clear_rect(0, 0, strip.width, strip.height)
   width = film.columns.size
-  waiting = List.filled_by(width, column => column).sorted_by(column => -(film.at(column)?.tick else 0))
+  waiting =
+    List.filled_by(width, column => column).sorted_by(column => -(film.at(column)?.tick else 0))
   Reprint { film, sheet, waiting, is_shown: List.filled(width, false) }
 }
 
@@ -35,13 +36,18 @@ pub fn Reprint.show(edit self, strip: Pen, cast: Cast, so_far: Film) {
   while from < @is_shown.size {
     is_exposed = so_far.at(from) is not none
     var to = from
-    while to < @is_shown.size and @is_shown[to] != is_exposed and (so_far.at(to) is not none) == is_exposed {
+    while to < @is_shown.size
+        and @is_shown[to] != is_exposed
+        and (so_far.at(to) is not none) == is_exposed {
       @is_shown[to] = is_exposed
       to += 1
     }
 
     (x, width, height) = (from * pixels_per_column, (to - from) * pixels_per_column, @sheet.height)
-    if width > 0 and is_exposed { strip.draw_image(@sheet, x, 0, width, height, x, 0, width, height) }
+    if width > 0 and is_exposed {
+      strip.draw_image(@sheet, x, 0, width, height, x, 0, width, height)
+    }
+
     if width > 0 and not is_exposed { strip.clear_rect(x, 0, width, height) }
     from = max(to, from + 1)
   }

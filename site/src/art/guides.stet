@@ -65,11 +65,25 @@ pub fn draw_watchers(pen: Pen, attempt: Attempt, span: Span) {
     x = F64(teacher.column)
     ring(pen, paper, 9.0, x, eye_level - 4.0, 40.0)
     ring(pen, alarm, 5.0, x, eye_level - 4.0, 40.0)
-    words = if x < span.from { "← Sees you" } else if x > span.to { "Sees you →" } else { "Sees you" }
+    words = if x < span.from {
+      "← Sees you"
+    } else if x > span.to {
+      "Sees you →"
+    } else {
+      "Sees you"
+    }
 
     // The tag is under a teacher who's in view, and otherwise above the places' tags.
     y = if span.touches(x, 0.0) { 144.0 } else { 64.0 + 32.0 * F64(i) }
-    draw_tag(pen, words, alarm, paper, min(max(x, span.from + 68.0), span.to - 68.0), y, width: 124.0)
+    draw_tag(
+      pen,
+      words,
+      alarm,
+      paper,
+      min(max(x, span.from + 68.0), span.to - 68.0),
+      y,
+      width: 124.0,
+    )
   }
 }
 

@@ -110,7 +110,8 @@ pub fn Lookout.is_watching(self, runner: Runner, tick: Size) -> Bool {
 pub fn Lookout.watchers(self, runner: Runner, tick: Size) -> List<Teacher> {
   claim every teacher in result { @teachers.has(teacher) }
   claim every teacher in @teachers {
-    result.has(teacher) == (is_in_glance(teacher, runner, tick) and not is_hidden(self, teacher, runner.x, tick))
+    result.has(teacher)
+      == (is_in_glance(teacher, runner, tick) and not is_hidden(self, teacher, runner.x, tick))
   }
 
   @teachers.filter(teacher => @sees(teacher, runner, tick))

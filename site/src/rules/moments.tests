@@ -1,4 +1,3 @@
-import ./attempt { Attempt }
 import ./classes { Class }
 import ./examples { hold }
 import ./pilot

@@ -82,6 +82,13 @@ test "leaving the window pauses a replay, and leaving the page asks nothing" {
   tab.show()
   wait(1s)
   expect replay_time(tab) == "1.0 s" and not is_playing(tab)
+
+  // Tabbing past the last control takes the focus out of the window, and leaves the page in view.
+  tab.click("Play")
+  wait(1s)
+  tab.press_in("10.4 s Archie: absent", "tab")
+  wait(5s)
+  expect replay_time(tab) == "2.0 s" and not is_playing(tab)
   tab.click("Play")
   wait(1s)
   tab.reload()

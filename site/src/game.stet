@@ -127,10 +127,12 @@ action develop() {
 fn record_print() -> Print {
   claim result.class == old @class and result.outcome == Outcome.of(old @attempt)
   claim result.holds == some(old @recorder.holds)
+  claim result.patience == old @attempt.sitting.patience
 
   (taken, outcome, holds) = (@class, Outcome.of(@attempt), @recorder.holds)
+  patience = @attempt.sitting.patience
   number = @progress.change(it => it.record(taken, outcome.stars()))
-  Print { id: page.uuid(), number, class: taken, outcome, holds }
+  Print { id: page.uuid(), number, class: taken, outcome, holds, patience }
 }
 
 fn tick() {

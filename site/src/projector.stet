@@ -7,6 +7,7 @@ import ./rules/noises { noises }
 import ./rules/print { Print }
 import ./rules/recording { Hold }
 import ./rules/replay { Replay }
+import ./rules/sitting { Patience, Sitting, usual_patience }
 import ./rules/units { ticks_per_second, ticks_per_tenth }
 import ./speaker
 
@@ -15,7 +16,9 @@ pub table Kind | title: Str {
   example      | "Example"
 }
 
-pub data Reel { kind: Kind, title: Text, class: Class, holds: List<Hold> }
+pub data Reel { kind: Kind, title: Text, class: Class, holds: List<Hold>, patience: Patience }
+
+pub fn Reel.sitting(self) -> Sitting { Sitting { ..@class.sitting(), patience: @patience } }
 
 // What's on show, if anything. The other vars only matter while there's a reel.
 pub var reel: Reel? = none
@@ -28,28 +31,41 @@ pub live cast = Cast(@reel?.class else :infants)
 // What's playing is the reel that's on show, and never while there's a photograph to take.
 tested claim if @reel is some(reel) {
   not game.is_under_way
-    and @replay.attempt.sitting == reel.class.sitting()
+    and @replay.attempt.sitting == reel.sitting()
     and @replay.holds == reel.holds
 }
 
 pub fn watch_back(print: Print) {
+  // A print is played back with the patience that its teachers had, whatever they have today.
+  claim if print.holds is some(holds) and not old game.is_under_way {
+    @replay.holds == holds
+      and @replay.attempt.sitting == Sitting { ..print.class.sitting(), patience: print.patience }
+  }
+
   open(Reel {
     kind: :replay,
     title: print.title(),
     class: print.class,
     holds: print.holds else return,
+    patience: print.patience,
   })
 }
 
 pub fn show_how(class: Class) {
-  open(Reel { kind: :example, title: class.title, class, holds: example(class) })
+  open(Reel {
+    kind: :example,
+    title: class.title,
+    class,
+    holds: example(class),
+    patience: usual_patience,
+  })
 }
 
 fn open(next: Reel) {
   if game.is_under_way { return }
   speaker.wake()
   @reel = next
-  @replay = Replay(next.class.sitting(), next.holds)
+  @replay = Replay(next.sitting(), next.holds)
   @is_half_speed = false
   @is_playing = true
 }

@@ -7,9 +7,6 @@ import ./runner { Runner, holds_face }
 import ./sitting { Place, Sitting }
 import ./units { Side, grains_per_column }
 
-// Glimpses add up, and the runner is caught once they come to this many ticks.
-pub const patience = 70
-
 pub type Attempt {
   pub readonly sitting: Sitting,
   pub readonly now: Instant,
@@ -43,7 +40,7 @@ pub type Attempt {
     not @now.is_caught and any gap in @sitting.row.gaps { holds_face(gap, @now.runner) }
   }
 
-  claim @now.is_caught == (@ticks_seen >= patience)
+  claim @now.is_caught == (@ticks_seen >= @sitting.patience)
 
   // No glimpse is ever forgotten, so nothing can give "Never seen" to a child who was seen.
   claim every method { @ticks_seen >= old @ticks_seen }
@@ -98,7 +95,7 @@ pub fn Attempt.step(edit self, held: Side?) -> Int? {
   tick = @now.tick + 1
   runner = @moved_runner(held)
   if not @now.is_caught and @sitting.lookout.is_watching(runner, tick) { @ticks_seen += 1 }
-  @now = Instant { tick, runner, is_caught: @ticks_seen >= patience }
+  @now = Instant { tick, runner, is_caught: @ticks_seen >= @sitting.patience }
   aim = @sitting.camera.aim(tick)
   if aim.is_open and @film.expose(aim.column, @now) { aim.column } else { none }
 }

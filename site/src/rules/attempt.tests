@@ -64,7 +64,7 @@ test "a stop in a spare gap adds a face that's nobody's" {
 test "a runner who is caught goes no further, and the camera carries on" {
   var attempt = twins(lookout: Lookout { teachers: [starer] })
   attempt.dash(250, 480)
-  expect attempt.now.is_caught and attempt.ticks_seen == patience
+  expect attempt.now.is_caught and attempt.ticks_seen == attempt.sitting.patience
   expect attempt.verdicts() == [:present, :absent]
   expect 50_000 < attempt.now.runner.x < 52_000
   expect attempt.film.is_exposed(0, 1000)

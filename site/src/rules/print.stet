@@ -3,6 +3,7 @@ import json { Json }
 import ./classes { Class }
 import ./outcome { Outcome }
 import ./recording { Hold }
+import ./sitting { Patience }
 
 // A print from before there were replays has no `holds`. One where nobody moved has an empty list.
 pub data Print {
@@ -11,6 +12,9 @@ pub data Print {
   class: Class,
   outcome: Outcome,
   holds: List<Hold>? = none,
+
+  // Every print that doesn't give this was taken when a catch took 0.35 seconds.
+  patience: Patience = 70,
 }
 
 pub Print is Json

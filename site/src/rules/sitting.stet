@@ -5,10 +5,20 @@ import ./row { Gap, Row }
 
 pub data Place { name: Text, gap: Gap }
 
+// Glimpses add up, and the runner is caught once they come to this many ticks.
+pub type Patience = Int where it > 0
+
+pub const usual_patience = 70
+
 // The places are in the order that the camera reaches them, and the first is the player's own. No
 // two gaps overlap, so one face can't be marked for two pupils, or as an extra face too.
-pub data Sitting { row: Row, places: List<Place>, lookout: Lookout, camera: Camera }
-  where places.size >= 2 and fits(row, places)
+pub data Sitting {
+  row: Row,
+  places: List<Place>,
+  lookout: Lookout,
+  camera: Camera,
+  patience: Patience = usual_patience,
+} where places.size >= 2 and fits(row, places)
 
 fn fits(row: Row, places: [Place]) -> Bool {
   taken = places.map(place => place.gap)

@@ -3,7 +3,7 @@ import icons { Icon }
 import ../controls
 import ../game
 import ../projector
-import ../rules/attempt { patience }
+import ../rules/attempt { Attempt }
 import ../rules/briefings { advice, predicament }
 import ../rules/coach { Cue }
 import ../rules/units { Side }
@@ -54,7 +54,7 @@ view Playing() {
   <div class="row">
     <RunButton side={:left}/>
     <RunButton side={:right}/>
-    <Suspicion ticks_seen={game.attempt.ticks_seen}/>
+    <Suspicion attempt={game.attempt}/>
     <button class="ghost" disabled={@is_hurrying} on.click={game.pause()}>"Pause"</button>
     <button class="ghost" disabled={@is_hurrying} on.click={game.skip_to_print()}>
       "Skip to the print"
@@ -62,9 +62,10 @@ view Playing() {
   </div>
 }
 
-pub view Suspicion(ticks_seen: Int) {
+pub view Suspicion(attempt: Attempt) {
   <label class="suspicion">
-    "Suspicion" <progress max="100" value={ticks_seen * 100 / patience}></progress>
+    "Suspicion"
+    <progress max="100" value={attempt.ticks_seen * 100 / attempt.sitting.patience}></progress>
   </label>
 }
 

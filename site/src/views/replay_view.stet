@@ -12,7 +12,7 @@ import ./stage { ReplayStage }
 import ./strip { ReplayStrip }
 
 pub view ReplayView(reel: Reel) {
-  live listed = moments(reel.class.sitting(), reel.holds)
+  live listed = moments(reel.sitting(), reel.holds)
 
   <dialog.Dialog
     class="replay"
@@ -31,7 +31,7 @@ pub view ReplayView(reel: Reel) {
     <div class="details">
       <div class="readout">
         <Held side={projector.replay.held()}/>
-        <Suspicion ticks_seen={projector.replay.attempt.ticks_seen}/>
+        <Suspicion attempt={projector.replay.attempt}/>
         <p class="sighting" role="status">{sighting(projector.replay.attempt) else ""}</p>
       </div>
       <ReplayStrip/>

@@ -158,6 +158,46 @@ test "a print from before there were replays opens as it did" {
   expect tab.texts(css(".summary button")) == ["Close", "Throw away", "Save"]
 }
 
+// These two were kept when a catch took 0.35 seconds, which they don't say.
+const old_catch = `{"id":"old","number":7,"class":"form_two","outcome":{"lines":[{"name":"Tobi","column":156,"mark":{"verdict":"present","width":40}},{"name":"Femi","column":1872,"mark":{"verdict":"absent","width":0}}],"conduct":"caught","extra_faces":0},"holds":[{"side":"right","from":640,"to":1228}]}`
+const old_glimpse = `{"id":"old","number":7,"class":"form_one","outcome":{"lines":[{"name":"Asha","column":156,"mark":{"verdict":"present","width":40}},{"name":"Anika","column":1560,"mark":{"verdict":"present","width":40}}],"conduct":"glimpsed","extra_faces":0},"holds":[{"side":"right","from":700,"to":1520}]}`
+
+fn watch_stored(record: Str, title: Str) -> BrowserTab {
+  tab = open_game()
+  tab.store_file("prints/old", record.bytes)
+  expect becomes_true(5s, () => tab.is_visible("Open {title}"))
+  tab.click("Open {title}")
+  tab.click("Watch it back")
+  tab
+}
+
+test "a print that was caught at 0.35 seconds is still caught there in its replay" {
+  set_time_limit(120s)
+  tab = watch_stored(old_catch, "Form II, print no. 7")
+  expect listed(tab)
+    == ["2.5 s Tobi: present", "5.7 s Seen for 0.4 s", "6.1 s Caught", "15.2 s Femi: absent"]
+  tab.click("6.1 s Caught")
+  expect suspicion(tab) == "100"
+  tab.type("Time", "16.5")
+  expect tab.texts(css(".replay figcaption span")) == ["✓ Tobi", "✗ Femi"]
+}
+
+test "a glimpse from when a catch took 0.35 seconds fills as much of the meter as it did" {
+  set_time_limit(120s)
+  tab = watch_stored(old_glimpse, "Form I, print no. 7")
+  expect listed(tab) == ["2.5 s Asha: present", "4.8 s Seen for 0.3 s", "13.8 s Anika: present"]
+  tab.click("13.8 s Anika: present")
+  expect suspicion(tab) == "65"
+}
+
+test "a print that gives its teachers' patience is played back with that" {
+  set_time_limit(120s)
+  record = old_glimpse.replace(`"holds"`, `"patience":92,"holds"`)
+  tab = watch_stored(record, "Form I, print no. 7")
+  tab.click("13.8 s Anika: present")
+  expect suspicion(tab) == "50"
+}
+
 test "a print can't be watched until the attempt that's under way has made its own" {
   set_time_limit(120s)
   tab = begin(:infants)

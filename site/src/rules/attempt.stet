@@ -41,6 +41,7 @@ pub type Attempt {
   }
 
   claim @now.is_caught == (@ticks_seen >= @sitting.patience)
+  claim @ticks_seen <= @sitting.patience
 
   // No glimpse is ever forgotten, so nothing can give "Never seen" to a child who was seen.
   claim every method { @ticks_seen >= old @ticks_seen }
@@ -60,6 +61,15 @@ pub fn Attempt.is_over(self) -> Bool { @now.tick >= @sitting.camera.duration() }
 pub fn Attempt.is_watched(self) -> Bool { @sitting.lookout.is_watching(@now.runner, @now.tick) }
 
 pub fn Attempt.watchers(self) -> List<Teacher> { @sitting.lookout.watchers(@now.runner, @now.tick) }
+
+// How full the meter is, in percent. It's rounded down, but the briefest glimpse still shows.
+pub fn Attempt.suspicion(self) -> Int {
+  claim (result == 0) == (@ticks_seen == 0)
+  claim (result == 100) == @now.is_caught
+  claim (result * @sitting.patience - @ticks_seen * 100).abs() < @sitting.patience
+
+  if @ticks_seen == 0 { 0 } else { max(1, @ticks_seen * 100 / @sitting.patience) }
+}
 
 // Moves on by one tick, and returns the column that was exposed, if any.
 pub fn Attempt.step(edit self, held: Side?) -> Int? {

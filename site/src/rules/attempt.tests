@@ -90,6 +90,14 @@ test "glimpses add up to a catch at 0.35 seconds, and two teachers at once count
   expect attempt.ticks_seen == 35 + second and Outcome.of(attempt).conduct == conduct
 }
 
+test "the meter shows the briefest glimpse, and is only full at the catch" {
+  (ticks, percent) = each((0, 0), (1, 1), (60, 50), (119, 99), (120, 100), (150, 100))
+  sitting = twins(lookout: Lookout { teachers: [glancer(ticks)] }).sitting
+  var attempt = Attempt(Sitting { ..sitting, patience: 120 })
+  attempt.dash(250, 480)
+  expect attempt.suspicion() == percent
+}
+
 test "the same dash goes unseen behind a prefect" {
   var attempt = twins(lookout: Lookout { teachers: [starer], prefects: [Prefect { column: 960 }] })
   attempt.dash(250, 480)

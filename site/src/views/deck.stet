@@ -3,7 +3,6 @@ import icons { Icon }
 import ../controls
 import ../game
 import ../projector
-import ../rules/attempt { Attempt }
 import ../rules/briefings { advice, predicament }
 import ../rules/coach { Cue }
 import ../rules/units { Side }
@@ -54,7 +53,7 @@ view Playing() {
   <div class="row">
     <RunButton side={:left}/>
     <RunButton side={:right}/>
-    <Suspicion attempt={game.attempt}/>
+    <Suspicion percent={game.attempt.suspicion()}/>
     <button class="ghost" disabled={@is_hurrying} on.click={game.pause()}>"Pause"</button>
     <button class="ghost" disabled={@is_hurrying} on.click={game.skip_to_print()}>
       "Skip to the print"
@@ -62,11 +61,8 @@ view Playing() {
   </div>
 }
 
-pub view Suspicion(attempt: Attempt) {
-  <label class="suspicion">
-    "Suspicion"
-    <progress max="100" value={attempt.ticks_seen * 100 / attempt.sitting.patience}></progress>
-  </label>
+pub view Suspicion(percent: Int) {
+  <label class="suspicion">"Suspicion" <progress max="100" value={percent}></progress></label>
 }
 
 view RunButton(side: Side) {

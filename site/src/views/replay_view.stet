@@ -31,7 +31,7 @@ pub view ReplayView(reel: Reel) {
     <div class="details">
       <div class="readout">
         <Held side={projector.replay.held()}/>
-        <Suspicion attempt={projector.replay.attempt}/>
+        <Suspicion percent={projector.replay.attempt.suspicion()}/>
         <p class="sighting" role="status">{sighting(projector.replay.attempt) else ""}</p>
       </div>
       <ReplayStrip/>

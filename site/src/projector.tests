@@ -19,6 +19,7 @@ test "each class's example has everyone present and earns nothing, but a copy of
   expect tab.texts(css(".moments span")) == names.map(name => "{name}: present")
   wait(5ms * end + 0.5s)
   expect replay_time(tab) == time_in_words(end) and tab.is_visible("Play")
+  expect tab.attribute(css(".replay progress"), "value") == "0"
   expect tab.texts(css(".replay figcaption span")) == names.map(name => "✓ {name}")
   tab.press("escape")
   expect tab.texts(css("[role=tab][aria-selected=true]")) == ["{class.title} ☆☆☆"]

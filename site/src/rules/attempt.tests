@@ -66,7 +66,7 @@ test "a runner who is caught goes no further, and the camera carries on" {
   attempt.dash(250, 480)
   expect attempt.now.is_caught and attempt.ticks_seen == attempt.sitting.patience
   expect attempt.verdicts() == [:present, :absent]
-  expect 50_000 < attempt.now.runner.x < 52_000
+  expect 58_500 < attempt.now.runner.x < 60_500
   expect attempt.film.is_exposed(0, 1000)
 }
 
@@ -82,18 +82,17 @@ test "a glimpse isn't forgotten during the long run that follows it" {
   expect Outcome.of(attempt).conduct == :glimpsed
 }
 
-test "glimpses add up to a catch at 0.35 seconds, and two teachers at once count as one" {
-  (second, conduct) = each((34, Conduct.glimpsed), (35, Conduct.caught))
+test "glimpses add up to a catch at 0.6 seconds, and two teachers at once count as one" {
+  (second, conduct) = each((59, Conduct.glimpsed), (60, Conduct.caught))
   later = Teacher { ..glancer(second), delay: 300 }
-  var attempt = twins(lookout: Lookout { teachers: [glancer(35), glancer(35), later] })
+  var attempt = twins(lookout: Lookout { teachers: [glancer(60), glancer(60), later] })
   attempt.dash(250, 480)
-  expect attempt.ticks_seen == 35 + second and Outcome.of(attempt).conduct == conduct
+  expect attempt.ticks_seen == 60 + second and Outcome.of(attempt).conduct == conduct
 }
 
 test "the meter shows the briefest glimpse, and is only full at the catch" {
   (ticks, percent) = each((0, 0), (1, 1), (60, 50), (119, 99), (120, 100), (150, 100))
-  sitting = twins(lookout: Lookout { teachers: [glancer(ticks)] }).sitting
-  var attempt = Attempt(Sitting { ..sitting, patience: 120 })
+  var attempt = twins(lookout: Lookout { teachers: [glancer(ticks)] })
   attempt.dash(250, 480)
   expect attempt.suspicion() == percent
 }

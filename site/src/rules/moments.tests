@@ -18,8 +18,15 @@ test "an absence says how late or how early the runner was, if they were ever th
 }
 
 test "a catch ends a spell of being seen, though the teacher goes on looking" {
-  expect listed(:form_two, [hold(:right, 3.2s, 16s)])
-    == ["2.5 s Tobi: present", "5.7 s Seen for 0.4 s", "6.1 s Caught", "15.2 s Femi: absent"]
+  expect listed(:form_one, [hold(:right, 3s, 16s)])
+    == ["2.5 s Asha: present", "4.3 s Seen for 0.6 s", "4.9 s Caught", "13.8 s Anika: absent"]
+  expect listed(:form_two, [hold(:right, 3.2s, 16s)]) == [
+    "2.5 s Tobi: present",
+    "5.7 s Seen for 0.5 s",
+    "7.6 s Seen for 0.2 s",
+    "7.7 s Caught",
+    "15.2 s Femi: absent",
+  ]
 }
 
 test "the light arrives from the right on a pass that doubles back" {
@@ -34,6 +41,8 @@ test "the light arrives from the right on a pass that doubles back" {
 test "a glimpse is listed even though the register is full" {
   expect listed(:form_one, [hold(:right, 3.5s, 7.6s)])
     == ["2.5 s Asha: present", "4.8 s Seen for 0.3 s", "13.8 s Anika: present"]
+  expect listed(:form_one, [hold(:right, 5s, 8.15s), hold(:right, 9.6s, 11.1s)])
+    == ["2.5 s Asha: present", "7.9 s Seen for 0.5 s", "13.8 s Anika: present"]
 }
 
 // There's a character for each tick, and the light is on the gap from tick 3 to tick 6.

@@ -4,12 +4,17 @@ import ./pilot { Dash }
 import ./sitting { Sitting }
 import ./units { Side }
 
-// The control is held to the right between two ticks. Noises that go on all the time are left out.
+// The control is held to the right between two ticks.
 fn heard(class: Class, from: Int, to: Int) -> List<Noise> {
+  heard_in(class, [Dash { side: :right, from, to }])
+}
+
+// Noises that go on all the time are left out.
+fn heard_in(class: Class, dashes: [Dash]) -> List<Noise> {
   var attempt = Attempt(class.sitting()), all = List<Noise>()
   while not attempt.is_over() {
     before = attempt.now
-    exposed = attempt.step(if from <= before.tick < to { Side.right } else { none })
+    exposed = attempt.step(dashes.first_where(dash => dash.from <= before.tick < dash.to)?.side)
     all.append(noises(before, attempt, exposed))
   }
 
@@ -42,6 +47,16 @@ test "a believable face is announced as soon as the slit has left it" {
 
 test "a teacher coughs before a glance, and whistles once at a catch" {
   expect heard(:form_one, 590, 2000) == [:ahem, :present, :whistle]
+  expect heard(:form_one, 600, 2000) == [:ahem, :present, :whistle]
+}
+
+test "there's no whistle for a runner who lets go a quarter of a second after being seen" {
+  dashes = [
+    Dash { side: :right, from: 1000, to: 1630 },
+    Dash { side: :right, from: 1920, to: 2220 },
+  ]
+  expect heard_in(:form_one, dashes).filter(noise => noise is not :ahem | :pop)
+    == [:present, :present]
 }
 
 // A wait and then a push on the control, in ticks.

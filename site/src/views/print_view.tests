@@ -65,6 +65,20 @@ test "a glimpse costs that attempt its second star, and leaves the next attempt 
   expect earned(tab) == ["Full register", "Never seen", "One too many"]
 }
 
+test "letting go a quarter of a second after being seen is in time for a full register" {
+  set_time_limit(120s)
+  tab = begin(:form_one)
+  dashes = [
+    Dash { side: :right, from: 1000, to: 1630 },
+    Dash { side: :right, from: 1920, to: 2220 },
+  ]
+  play(tab, dashes, until: 2230)
+  expect tab.attribute(css("progress"), "value") == "80"
+  finish(tab)
+  expect register_lines(tab) == ["Asha Present", "Anika Present"]
+  expect earned(tab) == ["Full register"]
+}
+
 test "leaving too soon and never arriving has both marked absent, each for its own reason" {
   set_time_limit(120s)
   tab = open_game()

@@ -118,7 +118,7 @@ test "a print is watched from the album after a reload, with its pause left out"
   wait(0.1s)
   expect holding(tab) == "Holding right →"
   wait(3s)
-  expect suspicion(tab) == seen and seen != "0"
+  expect suspicion(tab) == seen and seen == "38"
 
   tab.press("escape")
   expect tab.count(css(".replay")) == 0 and tab.is_visible(role(:dialog, "Form I, print no. 1"))
@@ -216,21 +216,49 @@ test "a print can't be watched until the attempt that's under way has made its o
   expect tab.texts(css(".replay h2")) == ["Replay Infants, print no. 1"]
 }
 
-const into_a_glance = Dash { side: :right, from: 640, to: 1230 }
+const into_two_glances = Dash { side: :right, from: 640, to: 1560 }
+
+const two_glimpses: List<Text> = [
+  "2.5 s Tobi: present",
+  "5.7 s Seen for 0.5 s",
+  "7.6 s Seen for 0.2 s",
+  "7.7 s Caught",
+  "15.2 s Femi: absent",
+]
+
+test "the meter waits at two thirds for a second glimpse, and that catch outlasts a reload" {
+  set_time_limit(120s)
+  tab = begin(:form_two)
+  for (from, until, level) in [(0, 1250, "67"), (1250, 1510, "67"), (1510, 1570, "100")] {
+    play(tab, [into_two_glances], from: from, until: until)
+    expect tab.attribute(css("progress"), "value") == level
+  }
+
+  finish(tab)
+  expect player.headline(tab) == "Caught behind the benches"
+  expect becomes_true(10s, () => tab.is_visible("Open Form II, print no. 1"))
+  wait(1s)
+  tab.reload()
+  tab.click("Open Form II, print no. 1")
+  tab.click("Watch it back")
+  expect listed(tab) == two_glimpses
+}
 
 test "the moments are listed and marked, and choosing one pauses there" {
   set_time_limit(120s)
-  tab = watch_back(:form_two, [into_a_glance])
-  expect listed(tab)
-    == ["2.5 s Tobi: present", "5.7 s Seen for 0.4 s", "6.1 s Caught", "15.2 s Femi: absent"]
+  tab = watch_back(:form_two, [into_two_glances])
+  expect listed(tab) == two_glimpses
   track = tab.bounding_box(css(".marks"))
   marks = tab.bounding_boxes(css(".marks span"))
-  expect marks.map(mark => ((mark.x + mark.width / 2.0 - track.x) / track.width * 165.0).floor())
-    == [25.0, 57.0, 61.0, 152.0]
+
+  // Layout is only true to a fraction of a pixel, so a mark is read to the nearest tick.
+  ticks = marks.map(mark => ((mark.x + mark.width / 2.0 - track.x) / track.width * 3300.0).round())
+  expect ticks.map(tick => (tick / 20.0).floor()) == [25.0, 57.0, 76.0, 77.0, 152.0]
 
   for (moment, time, level) in [
-    ("6.1 s Caught", "6.1 s", "100"),
-    ("5.7 s Seen for 0.4 s", "5.7 s", "1"),
+    ("7.7 s Caught", "7.7 s", "100"),
+    ("7.6 s Seen for 0.2 s", "7.6 s", "68"),
+    ("5.7 s Seen for 0.5 s", "5.7 s", "1"),
     ("2.5 s Tobi: present", "2.5 s", "0"),
   ] {
     tab.click(moment)
@@ -245,7 +273,7 @@ test "the moments are listed and marked, and choosing one pauses there" {
 test "a replay keeps true speed after a catch, or half of it" {
   set_time_limit(120s)
   (is_halved, length) = each((false, 16.5s), (true, 33s))
-  tab = watch_back(:form_two, [into_a_glance])
+  tab = watch_back(:form_two, [into_two_glances])
   tab.set_frame_rate(10)
   if is_halved { tab.click("Half speed") }
   wait(length - 0.1s)
@@ -268,9 +296,9 @@ fn tags_along(tab: BrowserTab, y: F64) -> List<Bool> {
 
 test "the teacher who sees the runner is pointed out, and not one behind a prefect" {
   set_time_limit(120s)
-  tab = watch_back(:form_two, [into_a_glance])
+  tab = watch_back(:form_two, [into_two_glances])
   tab.resize(1500, 700)
-  tab.click("5.7 s Seen for 0.4 s")
+  tab.click("5.7 s Seen for 0.5 s")
   wait(1.5s)
   expect tab.texts(css(".sighting")) == ["Seen by the teacher in the middle"]
 

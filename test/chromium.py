@@ -59,6 +59,8 @@ class Browser:
 
     def __init__(self, program, profile):
         flags = ["--headless", "--disable-gpu", "--remote-debugging-pipe", "--window-size=500,500"]
+        # Without this, a machine with no mouse tells the page that nothing can hover.
+        flags.append("--blink-settings=primaryHoverType=2,availableHoverTypes=2")
         if os.getuid() == 0:
             flags.append("--no-sandbox")
         self.process = subprocess.Popen(

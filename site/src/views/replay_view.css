@@ -55,9 +55,14 @@ h2 { flex: 1; font-size: 1.3rem; line-height: 1.2 }
 .moments { margin: 0; padding: 2px; list-style: none }
 .moments li { margin: 0 }
 .moments button { display: flex; gap: 0.6rem; align-items: baseline; justify-content: start; width: 100%; padding: 0.3rem 0.5rem; text-align: start; white-space: normal }
-.moments button:hover, .moments [aria-current="true"] { background: rgb(60 40 10 / 0.1) }
+.moments [aria-current="true"] { background: rgb(60 40 10 / 0.1); box-shadow: inset 4px 0 var(--ink) }
 .moments b { flex: 0 0 2.9em; color: var(--scarlet); text-align: end; white-space: nowrap }
 .moments .good b { color: var(--pass) }
+
+/* On a touch screen, whatever was tapped last goes on counting as under the pointer. */
+@media (hover: hover) {
+  .moments button:hover span { text-decoration: underline }
+}
 
 .details :global(.strip) { margin: 4px }
 

@@ -38,8 +38,9 @@ tested claim if @reel is some(reel) {
 pub fn watch_back(print: Print) {
   // A print is played back with the patience that its teachers had, whatever they have today.
   claim if print.holds is some(holds) and not old game.is_under_way {
-    @replay.holds == holds
-      and @replay.attempt.sitting == Sitting { ..print.class.sitting(), patience: print.patience }
+    @reel?.class == print.class
+      and @replay.holds == holds
+      and @replay.attempt.sitting.patience == print.patience
   }
 
   open(Reel {

@@ -64,3 +64,29 @@ pub proof fn the_past_stands(sitting: Sitting, holds: [Hold], later: [Hold], tic
 
   if tick > 0 { the_past_stands(sitting, holds, later, tick - 1) }
 }
+
+// More patient teachers make no difference to a runner whom the others wouldn't have caught yet.
+pub proof fn patience_only_delays_the_catch(
+  sitting: Sitting,
+  longer: Sitting,
+  holds: [Hold],
+  tick: Int,
+) {
+  require longer.patience >= sitting.patience
+  require identical(longer, Sitting { ..sitting, patience: longer.patience })
+  claim if played(sitting, holds, tick) is some(before)
+      and played(longer, holds, tick) is some(after) {
+    identical(before.sitting, sitting)
+      and identical(after.sitting, longer)
+      and before.now.tick == after.now.tick
+      and if not before.now.is_caught {
+        after.now == before.now
+          and after.ticks_seen == before.ticks_seen
+          and every column: Int { after.film.at(column) == before.film.at(column) }
+      }
+  }
+
+  if tick > 0 {
+    patience_only_delays_the_catch(sitting, longer, holds, tick - 1)
+  }
+}

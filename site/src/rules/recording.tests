@@ -1,4 +1,5 @@
 import ./classes { Class }
+import ./outcome { Outcome }
 
 test "a hold is one entry however long it lasts, and a change of side begins another" {
   var recorder = Recorder(Class.infants.sitting())
@@ -9,4 +10,24 @@ test "a hold is one entry however long it lasts, and a change of side begins ano
     Hold { side: :left, from: 4, to: 5 },
     Hold { side: :left, from: 7, to: 9 },
   ]
+}
+
+test "an attempt that's seen for under 0.35 seconds ends as it did when that was a catch" (
+  class: Class,
+  presses: [(Side?, u8)],
+) {
+  set_time_limit(120s)
+  inputs = presses.flat_map(((held, ticks)) => List.filled(Int(ticks) * 2, held))
+  var today = Attempt(class.sitting())
+  var before = Attempt(Sitting { ..class.sitting(), patience: 70 })
+  while not today.is_over() {
+    held = inputs.get(today.now.tick) else none
+    expect today.step(held) == before.step(held)
+    if today.ticks_seen >= 70 {
+      expect before.now.is_caught and not today.now.is_caught
+      return
+    }
+  }
+
+  expect today.film == before.film and Outcome.of(today) == Outcome.of(before)
 }

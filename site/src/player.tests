@@ -40,10 +40,11 @@ pub fn begin(class: Class) -> BrowserTab {
   tab
 }
 
-// Plays from one tick to another, with the arrow keys. A frame is ten ticks, so if every time is a
-// multiple of ten, the page's attempt is tick for tick the one that the pilot would play.
-pub fn play(tab: BrowserTab, dashes: [Dash], from: Int = 0, until: Int) {
-  require until % 10 == 0 and dashes.all(dash => dash.from % 10 == 0 and dash.to % 10 == 0)
+// Plays from one tick to another, with the arrow keys. `frame` is how many ticks a frame takes. If
+// every time is a multiple of it, the page's attempt is tick for tick the one that the pilot would
+// play.
+pub fn play(tab: BrowserTab, dashes: [Dash], from: Int = 0, until: Int, frame: Int = 10) {
+  require until % frame == 0 and dashes.all(dash => dash.from % frame == 0 and dash.to % frame == 0)
 
   var now = from
   for dash in dashes {

@@ -1,4 +1,6 @@
+import ./classes { Class }
 import ./film { Instant }
+import ./pilot { Dash }
 import ./runner { Runner }
 
 const place = Gap { center: 100 }
@@ -61,4 +63,18 @@ test "a good face counts even beside a wider, bad one" {
   smeared =
     photograph(column => Runner { x: if 50 <= column < 105 { column * 100 } else { 13_000 } })
   expect mark(smeared, place) == Mark { verdict: :present, width: 40 }
+}
+
+fn left(from: Int, to: Int) -> Dash { Dash { side: :left, from, to } }
+fn right(from: Int, to: Int) -> Dash { Dash { side: :right, from, to } }
+
+test "a false start creases a face, which is still measured from cheek to cheek" {
+  (fidgets, verdict, width, stars): (List<Dash>, Verdict, Int, Int) = each(
+    ([left(560, 612)], :present, 46, 2),
+    ([right(593, 645)], :present, 41, 2),
+    ([left(516, 568), right(578, 610)], :too_wide, 62, 0),
+    ([left(524, 570), right(574, 594)], :too_wide, 60, 0),
+  )
+  outcome = pilot.play(Class.infants.sitting(), fidgets + [right(740, 1320)])
+  expect outcome.lines[0].mark == Mark { verdict, width } and outcome.stars() == stars
 }

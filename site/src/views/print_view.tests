@@ -111,6 +111,33 @@ test "a face of believable width is present, however odd it looks" {
   expect tab.texts(css(".width")) == ["87% of true width"]
 }
 
+test "a face with a crease in it is marked by its whole width, on its card and in its replay" {
+  set_time_limit(120s)
+  (fidgets, stamp, width, stars, tag): (List<Dash>, Text, Text, Int, Text) = each(
+    ([Dash { side: :left, from: 560, to: 612 }], "Present", "115%", 2, "✓"),
+    (
+      [Dash { side: :left, from: 516, to: 568 }, Dash { side: :right, from: 578, to: 610 }],
+      "Absent",
+      "155%",
+      0,
+      "✗",
+    ),
+  )
+  tab = begin(:infants)
+  play(tab, [], until: 500)
+  tab.set_frame_rate(100)
+  play(tab, fidgets, from: 500, until: 620, frame: 2)
+  tab.set_frame_rate(20)
+  play(tab, [Dash { side: :right, from: 740, to: 1320 }], from: 620, until: 1330)
+  finish(tab)
+  expect register_lines(tab) == ["Alfie {stamp}", "Archie Present"]
+  expect tab.texts(css(".width"))[0] == "{width} of true width" and earned(tab).size == stars
+
+  tab.click("Watch it back")
+  tab.type("Time", "12.3")
+  expect tab.texts(css(".replay figcaption span")) == ["{tag} Alfie", "✓ Archie"]
+}
+
 fn contains(outer: BoundingBox, inner: BoundingBox) -> Bool {
   outer.x <= inner.x
     and inner.x + inner.width <= outer.x + outer.width

@@ -11,6 +11,10 @@ import ./pupils { back_row_y, draw_standing, flannel, linen }
 // The middle of the runner's face. It hardly sinks while the rules count it as up, and then drops
 // out of sight at once, so the face that's seen on the print is the face that's measured.
 pub fn head_of(runner: Runner) -> (F64, F64) {
+  // A face that the register counts is all above the heads of the row in front, which come up to
+  // 250, and none of any other is. It's 23 from the middle of a face to the chin or the crown.
+  claim if runner.lift >= face_lift { result.1 + 23.0 <= 250.0 } else { result.1 - 23.0 >= 250.0 }
+
   sag = F64(full_lift - runner.lift) * 0.24
   drop = F64((face_lift - runner.lift).clamp(0, 16)) * 5.5
   (F64(runner.x) / F64(grains_per_column), back_row_y + sag + drop)

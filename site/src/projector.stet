@@ -7,7 +7,7 @@ import ./rules/noises { noises }
 import ./rules/print { Print }
 import ./rules/recording { Hold }
 import ./rules/replay { Replay }
-import ./rules/sitting { Patience, Sitting, usual_patience }
+import ./rules/sitting { Sitting }
 import ./rules/units { ticks_per_second, ticks_per_tenth }
 import ./speaker
 
@@ -16,9 +16,7 @@ pub table Kind | title: Str {
   example      | "Example"
 }
 
-pub data Reel { kind: Kind, title: Text, class: Class, holds: List<Hold>, patience: Patience }
-
-pub fn Reel.sitting(self) -> Sitting { Sitting { ..@class.sitting(), patience: @patience } }
+pub data Reel { kind: Kind, title: Text, class: Class, sitting: Sitting, holds: List<Hold> }
 
 // What's on show, if anything. The other vars only matter while there's a reel.
 pub var reel: Reel? = none
@@ -30,13 +28,11 @@ pub live cast = Cast(@reel?.class else :infants)
 
 // What's playing is the reel that's on show, and never while there's a photograph to take.
 tested claim if @reel is some(reel) {
-  not game.is_under_way
-    and @replay.attempt.sitting == reel.sitting()
-    and @replay.holds == reel.holds
+  not game.is_under_way and @replay.attempt.sitting == reel.sitting and @replay.holds == reel.holds
 }
 
 pub fn watch_back(print: Print) {
-  // A print is played back with the patience that its teachers had, whatever they have today.
+  // A print is played back by the rules that it was taken under, whatever they are today.
   claim if print.holds is some(holds) and not old game.is_under_way {
     @reel?.class == print.class
       and @replay.holds == holds
@@ -47,8 +43,8 @@ pub fn watch_back(print: Print) {
     kind: :replay,
     title: print.title(),
     class: print.class,
+    sitting: Sitting { ..print.class.sitting(), patience: print.patience },
     holds: print.holds else return,
-    patience: print.patience,
   })
 }
 
@@ -57,8 +53,8 @@ pub fn show_how(class: Class) {
     kind: :example,
     title: class.title,
     class,
+    sitting: class.sitting(),
     holds: example(class),
-    patience: usual_patience,
   })
 }
 
@@ -66,7 +62,7 @@ fn open(next: Reel) {
   if game.is_under_way { return }
   speaker.wake()
   @reel = next
-  @replay = Replay(next.sitting(), next.holds)
+  @replay = Replay(next.sitting, next.holds)
   @is_half_speed = false
   @is_playing = true
 }

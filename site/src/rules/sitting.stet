@@ -9,7 +9,7 @@ pub data Place { name: Text, gap: Gap }
 // Glimpses add up, and the runner is caught once they come to this many ticks.
 pub type Patience = Int where it > 0
 
-pub const usual_patience = ticks_in(0.6s)
+const usual_patience = ticks_in(0.6s)
 
 // The places are in the order that the camera reaches them, and the first is the player's own. No
 // two gaps overlap, so one face can't be marked for two pupils, or as an extra face too.

@@ -12,7 +12,7 @@ import ./stage { ReplayStage }
 import ./strip { ReplayStrip }
 
 pub view ReplayView(reel: Reel) {
-  live listed = moments(reel.sitting(), reel.holds)
+  live listed = moments(reel.sitting, reel.holds)
 
   <dialog.Dialog
     class="replay"

@@ -162,11 +162,16 @@ test "a print from before there were replays opens as it did" {
 const old_catch = `{"id":"old","number":7,"class":"form_two","outcome":{"lines":[{"name":"Tobi","column":156,"mark":{"verdict":"present","width":40}},{"name":"Femi","column":1872,"mark":{"verdict":"absent","width":0}}],"conduct":"caught","extra_faces":0},"holds":[{"side":"right","from":640,"to":1228}]}`
 const old_glimpse = `{"id":"old","number":7,"class":"form_one","outcome":{"lines":[{"name":"Asha","column":156,"mark":{"verdict":"present","width":40}},{"name":"Anika","column":1560,"mark":{"verdict":"present","width":40}}],"conduct":"glimpsed","extra_faces":0},"holds":[{"side":"right","from":700,"to":1520}]}`
 
-fn watch_stored(record: Str, title: Str) -> BrowserTab {
+fn open_stored(record: Str, title: Str) -> BrowserTab {
   tab = open_game()
   tab.store_file("prints/old", record.bytes)
   expect becomes_true(5s, () => tab.is_visible("Open {title}"))
   tab.click("Open {title}")
+  tab
+}
+
+fn watch_stored(record: Str, title: Str) -> BrowserTab {
+  tab = open_stored(record, title)
   tab.click("Watch it back")
   tab
 }
@@ -196,6 +201,26 @@ test "a print that gives its teachers' patience is played back with that" {
   tab = watch_stored(record, "Form I, print no. 7")
   tab.click("13.8 s Anika: present")
   expect suspicion(tab) == "50"
+}
+
+// These two were kept when any crease broke a face, which they don't say.
+const old_thin_face = `{"id":"old","number":7,"class":"infants","outcome":{"lines":[{"name":"Alfie","column":208,"mark":{"verdict":"too_narrow","width":28}},{"name":"Archie","column":1144,"mark":{"verdict":"present","width":40}}],"conduct":"unseen","extra_faces":0},"holds":[{"side":"left","from":560,"to":612},{"side":"right","from":740,"to":1320}],"patience":120}`
+const old_wide_face = `{"id":"old","number":7,"class":"infants","outcome":{"lines":[{"name":"Alfie","column":208,"mark":{"verdict":"present","width":33}},{"name":"Archie","column":1144,"mark":{"verdict":"present","width":40}}],"conduct":"unseen","extra_faces":0},"holds":[{"side":"left","from":516,"to":568},{"side":"right","from":578,"to":610},{"side":"right","from":740,"to":1320}],"patience":120}`
+
+test "a print that was marked when any crease broke a face keeps its register, in its replay too" {
+  set_time_limit(120s)
+  (record, stamp, width, stars, moment, tag) = each(
+    (old_thin_face, "Absent", "70%", 0, "absent", "✗"),
+    (old_wide_face, "Present", "82%", 2, "present", "✓"),
+  )
+  tab = open_stored(record, "Infants, print no. 7")
+  expect tab.texts(css(".register h3")) == ["Alfie {stamp}", "Archie Present"]
+  expect tab.texts(css(".width"))[0] == "{width} of true width"
+  expect tab.count(css(".stars .earned")) == stars
+  tab.click("Watch it back")
+  expect listed(tab) == ["3.0 s Alfie: {moment}", "10.4 s Archie: present"]
+  tab.type("Time", "12.3")
+  expect tab.texts(css(".replay figcaption span")) == ["{tag} Alfie", "✓ Archie"]
 }
 
 test "a print can't be watched until the attempt that's under way has made its own" {

@@ -1,4 +1,5 @@
 import test_tabs { BoundingBox, BrowserTab, TestColor, css, wait }
+import ./art/twin { head_of }
 import ./player { begin, finish, hold, open_game, play, watch_back, winning_dashes }
 import ./rules/classes { Class }
 import ./rules/film { Film }
@@ -39,6 +40,8 @@ fn printed(tab: BrowserTab, column: Int, y: Int) -> TestColor {
 
 // Even in sepia, the runner's blazer is much redder than the hedge behind an empty gap.
 fn is_scarlet(color: TestColor) -> Bool { color.r - color.g > 35 }
+
+fn is_hedge(color: TestColor) -> Bool { 75 < color.g < 105 and color.r - color.g < 25 }
 
 fn shows_runner(tab: BrowserTab, column: Int) -> Bool { is_scarlet(printed(tab, column + 10, 238)) }
 
@@ -111,16 +114,22 @@ test "the dog, who trots along with the slit, is printed four times as long" {
 // In Form IV the runner's skin is brighter than their hair and warmer than the school behind them.
 fn is_skin(color: TestColor) -> Bool { color.g > 185 and color.r - color.b >= 59 }
 
-// How many columns have some of the runner's face, from the first to the last. This goes along a
-// line that's just above the ears, and the film only says how far the head has sunk in each column.
-fn Paper.face_width(self, film: Film, center: Int) -> Int {
-  columns = List.filled_by(104, i => center - 52 + i).filter(column => {
-    lift = (film.at(column) else panic("the place has been exposed")).runner.lift
-    y = 169.75 + 0.24 * F64(100 - max(lift, 50))
-    [0.25, 0.75].any(half => is_skin(@at(F64(column) + half, y)))
+// The columns of a place that have some of the runner's face. This goes along a line just above the
+// ears and another below the eyes, and the film only says how far the head has sunk in each column.
+// Where it's behind the row in front, the lines are those of a runner who is halfway up.
+fn Paper.face_columns(self, film: Film, center: Int) -> List<Int> {
+  List.filled_by(104, i => center - 52 + i).filter(column => {
+    head = head_of((film.at(column) else panic("the place has been exposed")).runner).1
+    y = if head < 250.0 { head } else { 184.0 }
+    [(0.25, -2.25), (0.75, -2.25), (0.25, 14.0)].any(
+      ((right, down)) => is_skin(@at(F64(column) + right, y + down))
+    )
   })
+}
 
-  [first, .., last] = columns else return 0
+// How many columns there are from the first of those to the last.
+fn Paper.face_width(self, film: Film, center: Int) -> Int {
+  [first, .., last] = @face_columns(film, center) else return 0
   last + 1 - first
 }
 
@@ -161,11 +170,34 @@ test "a face drops out of the print where the register stops counting it" {
   // The runner keeps pace with the slit, ducks while it's still on their face, and stays down.
   printed_width = Paper(tab, 1872).face_width(film, 156)
   finish(tab)
-  expect tab.texts(css(".width")) == ["82% of true width"]
+  expect tab.texts(css(".width")) == ["90% of true width"] and printed_width == 36
   expect tab.texts(css(".remark"))[0] == "That's only one side of a face."
+}
 
-  // That's 33 columns. The head takes a tick or two to drop, so its brow is in one more.
-  expect printed_width == 34
+test "a creased face is printed as wide as the register says, and a break shows the hedge" {
+  set_time_limit(120s)
+  (ticks, width, columns_of_hedge) = each((54, 48, 0), (56, 22, 7))
+  dashes = [fidget(:left, 472, ticks)]
+  film = pilot.fly(Class.form_four.sitting(), dashes).film
+  tab = begin(:form_four)
+  play(tab, [], until: 470)
+  tab.set_frame_rate(100)
+  play(tab, dashes, from: 470, until: 530, frame: 2)
+  tab.set_frame_rate(20)
+  play(tab, [], from: 530, until: 700)
+
+  // An empty stretch is the color of the hedge at every height where a dipped face would be.
+  strip = Paper(tab, 1872)
+  [first, .., last] = strip.face_columns(film, 156) else panic("there's a face")
+  empty = List
+    .filled_by(last - first, i => first + i)
+    .filter(column => [218.0, 226.0, 234.0].all(y => is_hedge(strip.column(column, y))))
+  expect empty.size == columns_of_hedge
+  widest = if empty is [from, .., to] { max(from - first, last - to) } else { last + 1 - first }
+  expect width - 1 <= widest <= width
+
+  finish(tab)
+  expect tab.texts(css(".width")) == ["{width * 100 / 40}% of true width"]
 }
 
 test "the next attempt starts on a blank print" {

@@ -128,11 +128,12 @@ fn record_print() -> Print {
   claim result.class == old @class and result.outcome == Outcome.of(old @attempt)
   claim result.holds == some(old @recorder.holds)
   claim result.patience == old @attempt.sitting.patience
+  claim result.marking == old @attempt.film.marking
 
   (taken, outcome, holds) = (@class, Outcome.of(@attempt), @recorder.holds)
-  patience = @attempt.sitting.patience
+  (patience, marking) = (@attempt.sitting.patience, @attempt.sitting.marking)
   number = @progress.change(it => it.record(taken, outcome.stars()))
-  Print { id: page.uuid(), number, class: taken, outcome, holds, patience }
+  Print { id: page.uuid(), number, class: taken, outcome, holds, patience, marking }
 }
 
 fn tick() {

@@ -37,13 +37,14 @@ pub fn watch_back(print: Print) {
     @reel?.class == print.class
       and @replay.holds == holds
       and @replay.attempt.sitting.patience == print.patience
+      and @replay.attempt.film.marking == print.marking
   }
 
   open(Reel {
     kind: :replay,
     title: print.title(),
     class: print.class,
-    sitting: Sitting { ..print.class.sitting(), patience: print.patience },
+    sitting: Sitting { ..print.class.sitting(), patience: print.patience, marking: print.marking },
     holds: print.holds else return,
   })
 }

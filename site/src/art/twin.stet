@@ -1,22 +1,26 @@
 // The runner, who is the only child in scarlet.
 import browser
 import ../rules/film { Instant }
-import ../rules/runner { Runner, face_lift, full_lift, top_speed }
+import ../rules/runner { Runner, full_lift, top_speed, up_lift }
 import ../rules/units { grains_per_column }
 import ./cast { scarlet }
 import ./face { Expression, Look, Mouth, draw_face }
 import ./pen { Pen, at, box, ink, label, line, oval, polygon }
 import ./pupils { back_row_y, draw_standing, flannel, linen }
 
-// The middle of the runner's face. It hardly sinks while the rules count it as up, and then drops
-// out of sight at once, so the face that's seen on the print is the face that's measured.
+// A head that's out of sight is drawn no higher than it is at this lift.
+const crouch = 34
+
+// The middle of the runner's face. It hardly sinks while they're up, then dips a little, which
+// creases it on the print, and then drops out of sight at once.
 pub fn head_of(runner: Runner) -> (F64, F64) {
   // A face that the register counts is all above the heads of the row in front, which come up to
   // 250, and none of any other is. It's 23 from the middle of a face to the chin or the crown.
-  claim if runner.lift >= face_lift { result.1 + 23.0 <= 250.0 } else { result.1 - 23.0 >= 250.0 }
+  claim if runner.shows_face() { result.1 + 23.0 <= 250.0 } else { result.1 - 23.0 >= 250.0 }
 
-  sag = F64(full_lift - runner.lift) * 0.24
-  drop = F64((face_lift - runner.lift).clamp(0, 16)) * 5.5
+  lift = if runner.shows_face() { runner.lift } else { min(runner.lift, crouch) }
+  sag = F64(full_lift - lift) * 0.24
+  drop = F64(up_lift - lift.clamp(crouch, up_lift)) * 5.5
   (F64(runner.x) / F64(grains_per_column), back_row_y + sag + drop)
 }
 
@@ -25,7 +29,7 @@ pub fn draw_twin(pen: Pen, look: Look, now: Instant) {
   pace = F64(runner.speed) / F64(top_speed)
   (x, y) = head_of(runner)
   at(pen, x, y, () => {
-    if runner.is_up() {
+    if runner.is_up() and runner.shows_face() {
       draw_standing(pen, scarlet, look.skin, 140.0)
     } else {
       draw_scurrying(pen, look, pace, x / 13.0)

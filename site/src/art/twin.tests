@@ -44,6 +44,17 @@ fn judge_by_eye(parts: [F64]) -> Mark {
   Mark { verdict, width: parts.size }
 }
 
+// The width of each stretch of a gap where the head is behind the row in front, and in sight on
+// both sides.
+fn breaks(film: Film, gap: Gap) -> List<Int> {
+  in_sight = List
+    .filled_by(gap.to() - gap.from(), i => gap.from() + i)
+    .filter(column => film.at(column) is some(instant) and head_of(instant.runner).1 - 23.0 < 250.0)
+  List
+    .filled_by(max(in_sight.size - 1, 0), i => in_sight[i + 1] - in_sight[i] - 1)
+    .filter(columns => columns > 0)
+}
+
 // A wait and then a push on the control, in ticks. It takes 51 to duck from standing.
 data Fidget { side: Side, wait: Wait, length: Length }
 type Wait = Int where 0 <= it <= 40
@@ -64,10 +75,13 @@ fn expect_register_to_match_print(lead: Int, fidgets: [Fidget]) {
   }
 
   film = pilot.fly(sitting, dashes).film
-  for gap in sitting.row.gaps { expect register.mark(film, gap) == mark_by_eye(film, gap) }
+  for gap in sitting.row.gaps {
+    expect register.mark(film, gap) == mark_by_eye(film, gap)
+    expect breaks(film, gap).all(columns => columns >= 6)
+  }
 }
 
-test "however the runner fidgets, the register measures the face that's drawn" (
+test "however the runner fidgets, the register measures the face that's drawn, and a break is plain" (
   lead: Lead,
   fidgets: [Fidget; 3],
 ) {
@@ -75,7 +89,7 @@ test "however the runner fidgets, the register measures the face that's drawn" (
   expect_register_to_match_print(lead, fidgets)
 }
 
-test "after a duck of any depth, the register measures the face that's drawn" {
+test "after a duck of any depth, the register measures the face that's drawn, and a break is plain" {
   set_time_limit(120s)
   side = each(Side.all)
   for length in 48..=70 {

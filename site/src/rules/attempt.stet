@@ -3,7 +3,7 @@ import ./camera { Aim, Camera }
 import ./film { Film, Instant }
 import ./lookout { Lookout, Teacher, is_in_view }
 import ./row { Gap, Row }
-import ./runner { Runner, holds_face }
+import ./runner { Runner, face_lift, holds_face, nearly_holds_face }
 import ./sitting { Place, Sitting }
 import ./units { Side, grains_per_column }
 
@@ -25,7 +25,7 @@ pub type Attempt {
     aim = @sitting.camera.aim(tick)
     if aim.is_open and 0 <= aim.column < @sitting.row.width { @film.at(aim.column) is not none }
   }
-  claim @film.columns.size == @sitting.row.width
+  claim @film.columns.size == @sitting.row.width and @film.marking == @sitting.marking
 
   // No method, even one that's added later, changes a column that has been exposed.
   claim every method {
@@ -40,6 +40,11 @@ pub type Attempt {
     not @now.is_caught and any gap in @sitting.row.gaps { holds_face(gap, @now.runner) }
   }
 
+  // No part of a face shows in a column where the register doesn't look for one.
+  claim if @now.runner.lift >= face_lift {
+    any gap in @sitting.row.gaps { nearly_holds_face(gap, @now.runner) }
+  }
+
   claim @now.is_caught == (@ticks_seen >= @sitting.patience)
   claim @ticks_seen <= @sitting.patience
 
@@ -51,7 +56,7 @@ pub fn Attempt.new(take sitting: Sitting) -> Attempt {
   claim result.now.runner.is_in(sitting.places[0].gap)
 
   now = Instant { tick: 0, runner: Runner.standing_in(sitting.places[0].gap) }
-  Attempt { sitting, now, film: Film(sitting.row.width) }
+  Attempt { sitting, now, film: Film(sitting.row.width, marking: sitting.marking) }
 }
 
 pub fn Attempt.aim(self) -> Aim { @sitting.camera.aim(@now.tick) }

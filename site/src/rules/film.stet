@@ -1,17 +1,23 @@
 // The long strip of film. Each column holds the one instant at which it was exposed.
+import json { Json }
 import ./runner { Runner }
 
 // With the class, this is all that's needed to draw the scene. Everyone but the runner moves by the
 // clock.
 pub data Instant { tick: Size, runner: Runner, is_caught: Bool = false }
 
+// Which columns of a face the register counts. Only the replay of an older print has `halfway_up`.
+pub type Marking = as_printed | halfway_up
+pub Marking is Json
+
 // Other files can't write `columns`, so `expose` is the only way to change a film.
-pub type Film { pub readonly columns: List<Instant?> }
+pub type Film { pub readonly columns: List<Instant?>, pub readonly marking: Marking }
 
-pub fn Film.new(width: Size) -> Film {
+pub fn Film.new(width: Size, marking: Marking = :as_printed) -> Film {
   claim result.columns.size == width and every column in result.columns { column is none }
+  claim result.marking == marking
 
-  Film { columns: List.filled(width, none) }
+  Film { columns: List.filled(width, none), marking }
 }
 
 // Gives none for a column that's still blank, or that's off the end of the film.
@@ -22,7 +28,7 @@ pub fn Film.at(self, column: Int) -> Instant? {
 // Returns false, and changes nothing, unless the column was blank.
 pub fn Film.expose(edit self, column: Int, instant: Instant) -> Bool {
   claim result == (0 <= column < @columns.size and (old self).at(column) is none)
-  claim @columns.size == old @columns.size
+  claim @columns.size == old @columns.size and @marking == old @marking
   claim every other: Int {
     @at(other) == if result and other == column { some(instant) } else { (old self).at(other) }
   }

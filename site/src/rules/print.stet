@@ -1,6 +1,7 @@
 // The record of a finished print. Its picture is kept apart, since that's large.
 import json { Json }
 import ./classes { Class }
+import ./film { Marking }
 import ./outcome { Outcome }
 import ./recording { Hold }
 import ./sitting { Patience }
@@ -15,6 +16,9 @@ pub data Print {
 
   // Every print that doesn't give this was taken when a catch took 0.35 seconds.
   patience: Patience = 70,
+
+  // Every print that doesn't give this was marked when any crease broke a face.
+  marking: Marking = :halfway_up,
 }
 
 pub Print is Json

@@ -3,6 +3,7 @@
 import json { Json }
 import ./film { Film }
 import ./row { Gap }
+import ./runner { overhang }
 import ./units { face_width, grains_per_column }
 
 // A face is believed from four fifths of its true width to five quarters.
@@ -25,21 +26,21 @@ pub fn mark(film: Film, place: Gap) -> Mark {
 
   // "No face in this place" is true, and any other verdict describes a face that's really there.
   claim if result.verdict == :absent {
-    result.width == 0 and every from in place.from()..place.to() {
-      every to in from + 1..=place.to() { not is_unbroken(film, from, to) }
+    result.width == 0 and every from in start_of(place)..end_of(place) {
+      every to in from + 1..=end_of(place) { not is_unbroken(film, from, to) }
     }
   } else {
-    any from in place.from()..=place.to() - result.width { describes(result, film, from) }
+    any from in start_of(place)..=end_of(place) - result.width { describes(result, film, from) }
   }
 
   // If no face will do, the widest is the one that's remarked on.
   var widest = Mark { verdict: :absent }
-  for from in place.from()..place.to() {
+  for from in start_of(place)..end_of(place) {
     // No believable face has been passed over.
-    invariant every earlier in place.from()..from { not begins_good_face(film, place, earlier) }
+    invariant every earlier in start_of(place)..from { not begins_good_face(film, place, earlier) }
 
     to = end_of_face(film, from) else continue
-    if to > place.to() { continue }
+    if to > end_of(place) { continue }
     found = Mark { verdict: judge(film, from, to), width: to - from }
     prove (found.verdict == :present) == (32 <= to - from <= 50 and is_whole_face(film, from, to))
     if found.verdict == :present { return found }
@@ -55,16 +56,16 @@ pub data Ruling { is_present: Bool, from: Int, to: Int }
 // A pupil is present once the slit has been past both edges of a believable face, and absent once
 // it has been over the whole place without one. Until then it's too soon to say.
 pub fn ruling(film: Film, place: Gap) -> Ruling? {
-  claim if film.is_exposed(place.from() - 1, place.to() + 1) { result is not none }
+  claim if film.is_exposed(start_of(place) - 1, end_of(place) + 1) { result is not none }
   claim if result is some(given) { settles(given, film, place) }
 
-  is_finished = film.is_exposed(place.from() - 1, place.to() + 1)
-  for from in place.from()..place.to() {
+  is_finished = film.is_exposed(start_of(place) - 1, end_of(place) + 1)
+  for from in start_of(place)..end_of(place) {
     invariant not is_finished
-      or every earlier in place.from()..from { not begins_good_face(film, place, earlier) }
+      or every earlier in start_of(place)..from { not begins_good_face(film, place, earlier) }
 
     to = end_of_face(film, from) else continue
-    if to <= place.to()
+    if to <= end_of(place)
         and film.is_exposed(from - 1, to + 1)
         and judge(film, from, to) == :present {
       return Ruling { is_present: true, from: from - 1, to: to + 1 }
@@ -72,11 +73,12 @@ pub fn ruling(film: Film, place: Gap) -> Ruling? {
   }
 
   if not is_finished { return none }
-  Ruling { is_present: false, from: place.from() - 1, to: place.to() + 1 }
+  Ruling { is_present: false, from: start_of(place) - 1, to: end_of(place) + 1 }
 }
 
 // Whatever goes into the blank columns afterward, the register will agree with a ruling.
 pub proof fn rulings_stand(film: Film, later: Film, place: Gap) {
+  require later.marking == film.marking
   require every column: Int {
     film.at(column) is none or later.at(column) == film.at(column)
   }
@@ -84,6 +86,19 @@ pub proof fn rulings_stand(film: Film, later: Film, place: Gap) {
   claim if ruling(film, place) is some(given) {
     given.is_present == has_believable_face(later, place)
   }
+}
+
+// The first column in which a place's face is looked for, and the first after it in which it isn't.
+fn start_of(place: Gap) -> Int {
+  claim result == place.center - 54
+
+  place.from() - overhang
+}
+
+fn end_of(place: Gap) -> Int {
+  claim result == place.center + 54
+
+  place.to() + overhang
 }
 
 fn judge(film: Film, from: Int, to: Int) -> Verdict {
@@ -103,6 +118,11 @@ fn judge(film: Film, from: Int, to: Int) -> Verdict {
 
 // If a face begins at this column, gives the first column after it.
 fn end_of_face(film: Film, from: Int) -> Int? {
+  claim if result is some(to) { to > from and is_unbroken(film, from, to) }
+  claim if result is none {
+    not shows(film, from, -2000, 2000) or shows(film, from - 1, -2000, 2000)
+  }
+
   if part_of_face(film, from) is none or part_of_face(film, from - 1) is not none { return none }
   var to = from + 1
   while part_of_face(film, to) is not none { to += 1 }
@@ -114,17 +134,22 @@ fn part_of_face(film: Film, column: Int) -> Int? {
   runner = (try film.at(column)).runner
   part = column * grains_per_column + grains_per_column / 2 - runner.x
   half = face_width * grains_per_column / 2
-  if runner.is_up() and -half <= part < half { part } else { none }
+  is_counted = match film.marking {
+    :as_printed => runner.shows_face()
+    :halfway_up => runner.is_up()
+  }
+
+  if is_counted and -half <= part < half { part } else { none }
 }
 
 // The rest of this file states the rule a second time, with its own numbers, for the claims above.
 
 pub spec fn has_believable_face(film: Film, place: Gap) -> Bool {
-  any from in place.from()..place.to() { begins_good_face(film, place, from) }
+  any from in start_of(place)..end_of(place) { begins_good_face(film, place, from) }
 }
 
 spec fn begins_good_face(film: Film, place: Gap, from: Int) -> Bool {
-  any to in from + 32..=from + 50 { to <= place.to() and is_whole_face(film, from, to) }
+  any to in from + 32..=from + 50 { to <= end_of(place) and is_whole_face(film, from, to) }
 }
 
 // The ruling's columns are all exposed, and are either a believable face with the column on each
@@ -133,12 +158,12 @@ spec fn settles(ruling: Ruling, film: Film, place: Gap) -> Bool {
   (from, to) = (ruling.from + 1, ruling.to - 1)
   (every column in ruling.from..ruling.to { film.at(column) is not none })
     and if ruling.is_present {
-      place.from() <= from
-        and to <= place.to()
+      start_of(place) <= from
+        and to <= end_of(place)
         and 32 <= to - from <= 50
         and is_whole_face(film, from, to)
     } else {
-      from == place.from() and to == place.to() and not has_believable_face(film, place)
+      from == start_of(place) and to == end_of(place) and not has_believable_face(film, place)
     }
 }
 
@@ -170,11 +195,15 @@ spec fn has_both_eyes(film: Film, from: Int, to: Int) -> Bool {
     and (any column in from..to { shows(film, column, 800, 2000) })
 }
 
-// The column was exposed while the runner was up, and its middle was this many grains from the
+// The column was exposed while the face was in sight, and its middle was this many grains from the
 // nose.
 spec fn shows(film: Film, column: Int, low: Int, high: Int) -> Bool {
   0 <= column < film.columns.size
     and film.columns[column] is some(instant)
-    and instant.runner.is_up()
+    and (if film.marking == :as_printed {
+      instant.runner.shows_face()
+    } else {
+      instant.runner.lift >= 50
+    })
     and low <= column * 100 + 50 - instant.runner.x < high
 }

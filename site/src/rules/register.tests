@@ -1,13 +1,13 @@
 import ./classes { Class }
-import ./film { Instant }
+import ./film { Instant, Marking }
 import ./pilot { Dash }
 import ./runner { Runner }
 
 const place = Gap { center: 100 }
 
 // Exposes 200 columns, with the runner wherever `pose` says for each.
-fn photograph(pose: fn(Int) -> Runner) -> Film {
-  var film = Film(200)
+fn photograph(pose: fn(Int) -> Runner, marking: Marking = :as_printed) -> Film {
+  var film = Film(200, marking: marking)
   for column in 0..200 {
     _ = film.expose(column, Instant { tick: column, runner: pose(column) })
   }
@@ -38,9 +38,21 @@ test "the limits of belief are 32 and 50 columns" {
 
 test "a child who is crouching, or elsewhere, or not yet photographed, is absent" {
   absent = Mark { verdict: :absent }
-  expect mark(photograph(_ => Runner { x: 10_000, lift: 49 }), place) == absent
+  expect mark(photograph(_ => Runner { x: 10_000, lift: 44 }), place) == absent
   expect mark(photograph(_ => Runner { x: 2_500 }), place) == absent
   expect mark(Film(200), place) == absent
+}
+
+test "a face counts from 45% of the way up, or from halfway by the older marking" {
+  (marking, lowest) = each((Marking.as_printed, 45), (Marking.halfway_up, 50))
+  for (lift, width) in [(lowest, 40), (lowest - 1, 0)] {
+    expect mark(photograph(_ => Runner { x: 10_000, lift }, marking: marking), place).width == width
+  }
+}
+
+test "a face is measured whole even as it overhangs the edge of its gap" {
+  runner = Runner { x: 10_000 + each(-3_360, 3_360), lift: 45 }
+  expect mark(photograph(_ => runner), place) == Mark { verdict: :present, width: 40 }
 }
 
 test "two slivers don't add up to a face" {
@@ -77,4 +89,10 @@ test "a false start creases a face, which is still measured from cheek to cheek"
   )
   outcome = pilot.play(Class.infants.sitting(), fidgets + [right(740, 1320)])
   expect outcome.lines[0].mark == Mark { verdict, width } and outcome.stars() == stars
+}
+
+test "from standing, a press of 0.275 seconds creases a face, and one a tick longer breaks it" {
+  (ticks, verdict) = each((55, Verdict.present), (56, Verdict.too_narrow))
+  expect pilot.play(Class.infants.sitting(), [left(555, 555 + ticks)]).lines[0].mark.verdict
+    == verdict
 }

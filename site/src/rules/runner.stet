@@ -14,18 +14,29 @@ const acceleration = 6
 pub const full_lift = 100
 pub type Lift = Int where 0 <= it <= full_lift
 
-// From this lift up, the whole face clears the heads of the row in front.
-pub const face_lift = 50
+// From this lift up, the child is on the bench and out of the lane.
+pub const up_lift = 50
+
+// Below this lift the head drops behind the row in front. It stays there for at least
+// `shortest_duck` ticks, so that a break in a printed face is never as thin as a crease.
+pub const face_lift = 45
+const shortest_duck = 10
+
+// A face that's in sight can reach this many columns past the edge of its gap.
+pub const overhang = 2
 
 // The neighbors leave no room to rise further than this from the middle of a gap, in grains.
 const elbow_room = 4800
 
-pub data Runner { x: Int, speed: Int = 0, lift: Lift = full_lift }
+// `duck_left` is how many more ticks the head has to stay out of sight.
+pub data Runner { x: Int, speed: Int = 0, lift: Lift = full_lift, duck_left: Size = 0 }
 
 pub fn Runner.standing_in(gap: Gap) -> Runner { Runner { x: gap.center * grains_per_column } }
 
-// A runner who is up shows a face to the camera, and is one more pupil to a teacher.
-pub fn Runner.is_up(self) -> Bool { @lift >= face_lift }
+// A runner who is up is one more pupil to a teacher.
+pub fn Runner.is_up(self) -> Bool { @lift >= up_lift }
+
+pub fn Runner.shows_face(self) -> Bool { @lift >= face_lift and @duck_left == 0 }
 
 pub fn Runner.is_in(self, gap: Gap) -> Bool { @is_up() and gap.distance(@x) < elbow_room }
 
@@ -44,11 +55,15 @@ pub fn Runner.after_running(self, row: Row, side: Side) -> Runner {
     any gap in row.gaps { holds_face(gap, result) }
   }
 
+  claim if result.lift >= face_lift {
+    any gap in row.gaps { nearly_holds_face(gap, result) }
+  }
+
   limit = if @is_up() { shuffle_speed } else { top_speed }
   speed = (@speed + side.sign * acceleration).clamp(-limit, limit)
   x = (@x + speed).clamp(0, row.width * grains_per_column)
   lift = min(max(@lift - 1, 0), headroom(row.nearest_gap(x).distance(x)))
-  Runner { x, speed: x - @x, lift }
+  @moved_to(x, lift)
 }
 
 // The runner one tick later, with nothing held.
@@ -58,16 +73,22 @@ pub fn Runner.after_letting_go(self, row: Row) -> Runner {
   claim nearest.distance(result.x) <= max(nearest.distance(@x) - settling_speed, 0)
   claim if nearest.distance(@x) == 0 { result.lift > @lift or result.lift == full_lift }
   claim if result.is_up() { holds_face(nearest, result) }
+  claim if result.lift >= face_lift { nearly_holds_face(nearest, result) }
 
   gap = row.nearest_gap(@x)
   distance = gap.distance(@x)
   stride = min(distance, (distance / 28).clamp(settling_speed, top_speed))
   speed = if gap.center * grains_per_column < @x { -stride } else { stride }
-  Runner { x: @x + speed, speed, lift: min(@lift + 3, headroom(distance - stride)) }
+  @moved_to(@x + speed, min(@lift + 3, headroom(distance - stride)))
 }
 
 // A runner who has been caught stays on the spot, and sinks out of the picture.
-pub fn Runner.after_freezing(self) -> Runner { Runner { x: @x, lift: max(@lift - 2, 0) } }
+pub fn Runner.after_freezing(self) -> Runner { @moved_to(@x, max(@lift - 2, 0)) }
+
+fn Runner.moved_to(self, x: Int, lift: Lift) -> Runner {
+  duck_left = if lift < face_lift <= @lift { shortest_duck } else { max(@duck_left - 1, 0) }
+  Runner { x, speed: x - @x, lift, duck_left }
+}
 
 // The highest that a child can be at this distance from the middle of a gap.
 fn headroom(distance: Int) -> Lift { ((elbow_room - distance) / 32).clamp(0, full_lift) }
@@ -77,4 +98,11 @@ pub spec fn holds_face(gap: Gap, runner: Runner) -> Bool {
   half = units.face_width * grains_per_column / 2
   gap.from() * grains_per_column <= runner.x - half
     and runner.x + half <= gap.to() * grains_per_column
+}
+
+// The face doesn't reach the middle of any column that's further outside the gap than `overhang`.
+pub spec fn nearly_holds_face(gap: Gap, runner: Runner) -> Bool {
+  reach = units.face_width * grains_per_column / 2 - grains_per_column / 2
+  (gap.from() - overhang) * grains_per_column < runner.x - reach
+    and runner.x + reach <= (gap.to() + overhang) * grains_per_column
 }

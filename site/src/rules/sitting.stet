@@ -1,5 +1,6 @@
 // Everything about a photograph that's settled before the player does anything.
 import ./camera { Camera }
+import ./film { Marking }
 import ./lookout { Lookout }
 import ./row { Gap, Row }
 import ./units { ticks_in }
@@ -19,6 +20,7 @@ pub data Sitting {
   lookout: Lookout,
   camera: Camera,
   patience: Patience = usual_patience,
+  marking: Marking = :as_printed,
 } where places.size >= 2 and fits(row, places)
 
 fn fits(row: Row, places: [Place]) -> Bool {

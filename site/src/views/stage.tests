@@ -43,3 +43,27 @@ test "on a sideways phone, the tap that starts a photograph doesn't skip it or p
   tab.tap("Skip to the print")
   expect cue(tab) == "Winding on…"
 }
+
+// The page moves under the finger as a photograph starts or resumes. A touch that reached anything
+// else on it would take the focus from the stage, even where there's no button.
+test "a touch anywhere on the picture starts or resumes the photograph, and does nothing else" {
+  set_time_limit(120s)
+  (width, height) = each((844, 390), (568, 320), (390, 600))
+  tab = form_one_on_phone(width, height)
+  for across in [0.05, 0.35, 0.5, 0.95] {
+    for (down, time) in [(0.05, 250ms), (0.7, 30ms), (0.95, 1s)] {
+      for scrolled in [-1000.0, 170.0] {
+        tab.scroll_by(picture, 0.0, scrolled)
+        box = tab.bounding_box(picture)
+        (top, bottom) = (max(box.y, 0.0), min(box.y + box.height, F64(height)))
+        touch(tab, box.x + across * box.width, top + down * (bottom - top), time)
+        expect cue(tab) == keep_still and tab.is_focused(css("#stage"))
+        expect tab.count(css(".run.held")) == 0
+        tab.press("escape")
+      }
+
+      tab.reload()
+      tab.tap(css("[role=tab]", text: "Form I ☆☆☆"))
+    }
+  }
+}

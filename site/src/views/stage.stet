@@ -28,6 +28,8 @@ pub view Stage() {
       aria-label="{game.class.title}, lined up for the photograph"
       on.mount={await keep_drawing(element)}
       on.pointerdown={if event.button == 0 { press(event.id) }}
+      // A press can move the page, and a touch would go on to click whatever came under the finger.
+      on.touchstart.prevent={}
       on.pointermove={}
       on.pointerup={controls.let_go(:pointer(event.id))}
       on.pointercancel={controls.let_go(:pointer(event.id))}

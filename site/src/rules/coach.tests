@@ -1,4 +1,5 @@
 import ./classes { Class }
+import ./outcome { Outcome }
 
 fn play(edit attempt: Attempt, until_ms: Int, held: Side? = none) {
   while attempt.now.tick * 5 < until_ms { _ = attempt.step(held) }
@@ -52,4 +53,34 @@ test "there's a warning while a prefect is going down, before the glance gets th
   // The first prefect starts to stoop at 5.8 seconds, and is out of the way at 6.3.
   play(edit attempt, 5_400)
   expect cue(attempt) == :stay_put
+}
+
+// Plays with Space, doing just what the cue said `delay` ticks ago. A place counts as reached once
+// the runner is within `reach` columns of its middle.
+fn obey(class: Class, delay: Int, reach: Int) -> Outcome {
+  var attempt = Attempt(class.sitting()), held: Side? = none
+  var means_to_hold = List.filled(delay + 1, false)
+  while not attempt.is_over() {
+    is_holding = means_to_hold[means_to_hold.size - 1]
+    means_to_hold.push(match cue(attempt) {
+      :run(_) => true
+      :let_go_at(name) => is_holding and not has_reached(attempt, name, reach)
+      :take_cover | :stay_put | :hold_still(_) | :all_taken | :caught => false
+    })
+
+    held = if means_to_hold[attempt.now.tick + 1] { held else way_to_run(attempt) } else { none }
+    _ = attempt.step(held)
+  }
+
+  Outcome.of(attempt)
+}
+
+fn has_reached(attempt: Attempt, name: Str, reach: Int) -> Bool {
+  attempt.sitting.places.any(
+    place => place.name == name and place.gap.distance(attempt.now.runner.x) <= reach * 100
+  )
+}
+
+test "doing just what the cue says gets a full register, at once or 0.15 or 0.25 seconds later" {
+  expect obey(each(Class.all), each(0, 30, 50), 52).has(:full_register)
 }

@@ -1,5 +1,5 @@
 import test_tabs { BrowserTab, TestColor, becomes_true, css, wait }
-import ./player { choose_class, cue, finish, hold, open_game, play }
+import ./player { begin, choose_class, cue, finish, hold, open_game, play }
 import ./rules/classes { Class }
 import ./rules/pilot { Dash }
 import ./rules/register { Mark }
@@ -22,6 +22,40 @@ test "holding Space runs to the twin's place, and letting go pops up there" {
   tab.key_up("space")
   wait(0.6s)
   expect cue(tab) == "You're Archie. Keep still until the light has passed."
+}
+
+// The column at which something is on the strip of the whole school, from a style like "left: 5%;".
+fn column_of(tab: BrowserTab, target: Str) -> F64 {
+  style = tab.attribute(target, "style") else panic("it has a place")
+  (style.replace("left: ", "").replace("%;", "").to_float() else panic("it's a percentage")) * 24.96
+}
+
+fn has_reached(tab: BrowserTab, name: Str) -> Bool {
+  (column_of(tab, css(".runner")) - column_of(tab, css("figcaption span", text: name))).abs() < 52.0
+}
+
+test "a player who acts on the cue's words a quarter of a second later gets a full register" {
+  set_time_limit(300s)
+  tab = begin(:whole_school)
+
+  // There's an entry for each frame, and a quarter of a second is five of them.
+  var means_to_hold = List.filled(6, false)
+  for frame in 0..420 {
+    words = cue(tab)
+    is_holding = means_to_hold[frame + 5]
+    means_to_hold.push(if words.strip_prefix("Let go at ") is some(place) {
+      is_holding and not has_reached(tab, place.cut('\'').0)
+    } else {
+      words.starts_with("Now!")
+    })
+
+    if means_to_hold[frame + 1] and not means_to_hold[frame] { tab.key_down("space") }
+    if means_to_hold[frame] and not means_to_hold[frame + 1] { tab.key_up("space") }
+    wait(50ms)
+  }
+
+  finish(tab)
+  expect tab.texts(css(".stars .earned b")).has("Full register")
 }
 
 test "a finger on the picture runs, and an interrupted touch lets go" {

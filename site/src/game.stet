@@ -8,6 +8,7 @@ import ./controls
 import ./darkroom
 import ./rules/attempt { Attempt }
 import ./rules/classes { Class }
+import ./rules/coach { Cue }
 import ./rules/noises { noises }
 import ./rules/outcome { Outcome }
 import ./rules/print { Print }
@@ -29,6 +30,9 @@ pub live progress = storage.slot("progress", Progress {})
 pub var class = Class.infants
 pub var phase = Phase.ready
 var recorder = Recorder(Class.infants.sitting())
+
+// What the player is told to do. It only matters while a photograph is under way.
+pub var cue = Cue.all_taken
 
 pub live attempt = @recorder.attempt
 pub live cast = Cast(@class)
@@ -71,6 +75,7 @@ pub fn choose(next: Class) {
 pub fn start() {
   if @is_under_way { return }
   @recorder = Recorder(@cast.sitting)
+  @cue = coach.cue(@attempt)
   resume_at_stage()
 }
 
@@ -107,6 +112,8 @@ task run_camera {
       tick()
       ticks_due -= 1.0
     }
+
+    @cue = coach.cue(@attempt, shown: @cue)
   }
 
   develop()

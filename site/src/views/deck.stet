@@ -44,11 +44,10 @@ view Paused() {
 }
 
 view Playing() {
-  live cue = coach.cue(game.attempt)
   live is_hurrying = game.phase != :playing
 
-  <p class="cue" class.urgent={@cue is :stay_put | :take_cover | :caught} role="status">
-    if @is_hurrying and @cue != :caught { "Winding on…" } else { {words_for(@cue)} }
+  <p class="cue" class.urgent={game.cue is :stay_put | :take_cover | :caught} role="status">
+    if @is_hurrying and game.cue != :caught { "Winding on…" } else { {words_for(game.cue)} }
   </p>
   <div class="row">
     <RunButton side={:left}/>
@@ -86,8 +85,8 @@ fn words_for(cue: Cue) -> Text {
     :hold_still(name) => "You're {name}. Keep still until the light has passed."
     :run(name) => "Now! Hold to run to {name}'s place."
     :let_go_at(name) => "Let go at {name}'s place."
-    :stay_put => "A teacher is watching the way ahead. Stay put."
-    :take_cover => "Teacher! Let go, or get out of sight."
+    :stay_put => "The way ahead is watched, or soon will be. Stay put."
+    :take_cover => "Teacher! Let go now, and pop up."
     :all_taken => "The camera has passed every place."
     :caught => "Caught! The camera carries on without you."
   }

@@ -43,11 +43,13 @@ test "a player who acts on the cue's words a quarter of a second later gets a fu
   for frame in 0..420 {
     words = cue(tab)
     is_holding = means_to_hold[frame + 5]
-    means_to_hold.push(if words.strip_prefix("Let go at ") is some(place) {
-      is_holding and not has_reached(tab, place.cut('\'').0)
-    } else {
-      words.starts_with("Now!")
-    })
+    means_to_hold.push(
+      if words.strip_prefix("Let go at ") is some(place) {
+        is_holding and not has_reached(tab, place.cut('\'').0)
+      } else {
+        words.starts_with("Now!")
+      }
+    )
 
     if means_to_hold[frame + 1] and not means_to_hold[frame] { tab.key_down("space") }
     if means_to_hold[frame] and not means_to_hold[frame + 1] { tab.key_up("space") }

@@ -46,6 +46,38 @@ test "the class can't be changed in the middle of a photograph" {
   expect selected(tab) == ["Form III ☆☆☆"] and cue(tab) == "Paused. Nobody move."
 }
 
+test "the arrow keys still run once the class's own tab has the focus" {
+  set_time_limit(120s)
+  tab = open_game()
+  own_tab = css("[role=tab][aria-selected=true]")
+  tab.click("Take the photograph")
+  if each(true, false) {
+    tab.click(own_tab)
+  } else {
+    for _ in 0..2 {
+      if not tab.is_focused(own_tab) { tab.press("shift+tab") }
+    }
+  }
+
+  expect tab.is_focused(own_tab)
+  wait(3.7s)
+  hold(tab, "right", 2.9s)
+  finish(tab)
+  expect headline(tab) == "Both twins present!"
+}
+
+test "between photographs, the arrow keys move along the tabs" {
+  set_time_limit(120s)
+  tab = open_game()
+  own_tab = css("[role=tab][aria-selected=true]")
+  tab.press_in(own_tab, "right")
+  expect selected(tab) == ["Form I ☆☆☆"]
+  tab.click("Take the photograph")
+  finish(tab)
+  tab.press_in(own_tab, "left")
+  expect selected(tab) == ["Infants ☆☆☆"]
+}
+
 test "running through a red glance is caught, and still makes a print" {
   set_time_limit(120s)
   tab = open_game()

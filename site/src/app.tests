@@ -98,6 +98,48 @@ test "with two keys down the latest wins, and the other takes over when it's let
   expect tab.count(css(".run.held")) == 0
 }
 
+// The page has all that it can have here: a print in the album, and a notice that another didn't
+// fit.
+test "each key for running works wherever Tab can take the focus" {
+  set_time_limit(120s)
+  tab = open_game()
+  tab.click("Take the photograph")
+  for is_full in [false, true] {
+    tab.set_storage_full(is_full)
+    finish(tab)
+    expect becomes_true(5s, () => tab.is_visible("Open Infants, print no. 1"))
+    tab.click("Take it again")
+  }
+
+  expect tab.has_text(css("body"), "This browser has no room")
+  tab.focus("Sound")
+
+  var stops = List<Text>()
+  for stop in 0..7 {
+    if stop > 0 { tab.press("tab") }
+    stops.push(tab.name_of(css(":focus")))
+    for (key, side) in [
+      ("left", "left"), ("a", "left"), ("right", "right"), ("d", "right"), ("space", "right"),
+    ] {
+      tab.key_down(key)
+      expect tab.count(css(".run.held[aria-label$={side}]")) == 1
+      tab.key_up(key)
+      expect tab.count(css(".run.held")) == 0
+    }
+  }
+
+  // The panel under the tabs has its tab's name.
+  expect stops == [
+    "Sound",
+    "Infants 0 stars",
+    "Infants 0 stars",
+    "Pause",
+    "Skip to the print",
+    "Open Infants, print no. 1",
+    "Dismiss",
+  ]
+}
+
 test "a pause stops the camera, and forgets what was held" {
   tab = open_game()
   tab.click("Take the photograph")

@@ -69,6 +69,7 @@ view Page() {
   <div
     class="page"
     class.under-way={game.is_under_way}
+    on.mount={keyboard.listen_for_running()}
     on.keydown={keyboard.key_down(event)}
     on.keyup={keyboard.key_up(event)}
   >

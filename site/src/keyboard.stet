@@ -4,13 +4,31 @@ import ./controls
 import ./game
 import ./projector
 import ./rules/coach
-import ./rules/units { ticks_per_tenth }
+import ./rules/units { Side, ticks_per_tenth }
+
+// A widget that has the focus can keep a key from the rest of the page, as the tabs do with the
+// arrows. So the keys for running are heard on their way down to it.
+pub fn listen_for_running() { document.on_keydown(event => run_by(event), capture: true) }
+
+fn run_by(event: KeyboardEvent) {
+  if game.phase != :playing or event.ctrl_key or event.meta_key or event.alt_key { return }
+  side: Side = match event.code {
+    "Space" => coach.way_to_run(game.attempt)
+    "ArrowLeft" | "KeyA" => :left
+    "ArrowRight" | "KeyD" => :right
+    else => return
+  }
+
+  // A key that's still down from before mustn't start a run.
+  if not event.repeat { controls.hold(:key(event.code), side) }
+  event.prevent_default()
+}
 
 pub fn key_down(event: KeyEvent) {
   if event.ctrl or event.meta or event.alt { return }
   if projector.reel is not none { return work_replay(event) }
 
-  // A key that's still down from before mustn't start a run, or press a button that has appeared.
+  // A key that's still down from before mustn't scroll, or press a button that has appeared.
   if event.repeat {
     if event.code == "Space" or (game.phase == :playing and event.code.starts_with("Arrow")) {
       event.prevent_default()
@@ -20,9 +38,6 @@ pub fn key_down(event: KeyEvent) {
   }
 
   match (game.phase, event.code) {
-    (:playing, "Space") => controls.hold(:key(event.code), coach.way_to_run(game.attempt))
-    (:playing, "ArrowLeft" | "KeyA") => controls.hold(:key(event.code), :left)
-    (:playing, "ArrowRight" | "KeyD") => controls.hold(:key(event.code), :right)
     (:playing, "Escape") => game.pause()
     (:ready, "Space") if not is_on_button() => game.start()
     (:paused, "Escape") => game.resume()

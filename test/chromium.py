@@ -23,8 +23,9 @@ const press = async words => {
 }
 
 // Takes a photograph, holding each [key, from, to] between those seconds. The page is handed its
-// frames one by one, a tenth of a second apart, so it plays out the same on any machine.
-const play = async (title, holds) => {
+// frames one by one, a tenth of a second apart, so it plays out the same on any machine. It waits
+// for `between` before each one.
+const play = async (title, holds, between = () => {}) => {
   await press(title)
   await frames(2)
   const realFrame = requestAnimationFrame, waiting = []
@@ -45,6 +46,7 @@ const play = async (title, holds) => {
       const type = { [from]: "keydown", [to]: "keyup" }[tenths / 10]
       if (type) find(".page").dispatchEvent(new KeyboardEvent(type, { code, bubbles: true }))
     }
+    await between(tenths / 10)
     await frame()
   }
 

@@ -45,6 +45,37 @@ const meter = () => {
   })
 }
 
+// Everything in the window that's in front of any backdrop, apart from controls that are disabled.
+const inView = () => [...(all("dialog[open]").at(-1) ?? find(".page")).querySelectorAll("*")].filter(element => {
+  const { width, height, top, right, bottom } = element.getBoundingClientRect()
+  return width > 1 && height > 1 && top >= 0 && right <= innerWidth && bottom <= innerHeight
+    && element.checkVisibility({ opacityProperty: true }) && !element.closest(":disabled, [aria-disabled=true]")
+})
+
+const nameOf = element => `${element.closest("[class]").classList[0]} ${element.localName}`
+
+const faintWordsAndIcons = () => inView().flatMap(element => {
+  if (element.localName == "svg") return contrastIn(element.getBoundingClientRect()) < 3 ? [nameOf(element)] : []
+  return [...element.childNodes].filter(node => {
+    if (node.nodeType != Node.TEXT_NODE || !node.data.trim()) return false
+    const range = new Range()
+    range.selectNode(node)
+    return contrastIn(range.getBoundingClientRect()) < 4.5
+  }).map(node => node.data)
+})
+
+// An empty element is only there to be looked at, so hiding it has to make a plain difference.
+let hidden, shown
+const shapes = () => inView().filter(element => element.matches(":is(div, span, progress):empty"))
+const differs = (before, after) => before.some((color, i) => contrast(color, after[i]) >= 3)
+
+// A button that's held, pressed, current or chosen has to stand out from the page.
+const buttonsOn = () => inView().filter(element =>
+  element.matches("button:is(.held, [aria-pressed=true], [aria-current=true], [aria-selected=true])"))
+const unmarkedButtons = () => buttonsOn()
+  .filter(button => contrast(commonest(colorsIn(button.getBoundingClientRect())), paper()) < 3)
+  .map(button => button.ariaLabel ?? button.textContent)
+
 const settle = async () => {
   do await new Promise(resolve => setTimeout(resolve, 100))
   while (document.getAnimations().some(fade => fade.playState == "running"))
@@ -66,16 +97,45 @@ def look(browser, steps=""):
     browser.run(f"await load({browser.call('Page.captureScreenshot')['data']!r})")
 
 
+def hidden_things(browser):
+    """Goes over all that's in the window, whatever it is."""
+    # The pointer goes on each button that's on, which may have other colors then, and lastly on none.
+    corners = browser.run("buttonsOn().map(button => button.getBoundingClientRect().toJSON())")
+    for corner in corners + [{"x": 0, "y": 0}]:
+        browser.call("Input.dispatchMouseEvent", type="mouseMoved", x=corner["x"] + 5, y=corner["y"] + 5)
+        look(browser)
+        for name in browser.run("faintWordsAndIcons()"):
+            yield f"{name!r} is too faint"
+        for name in browser.run("unmarkedButtons()"):
+            yield f"{name!r} doesn't look as if it's on"
+
+    shapes = browser.run("""hidden = shapes(); hidden.map(nameOf)""")
+    browser.run("shown = hidden.map(shape => colorsIn(shape.getBoundingClientRect()))")
+    for i, name in enumerate(shapes):
+        look(browser, f"""hidden[{i}].style.opacity = 0""")
+        if not browser.run(f"differs(shown[{i}], colorsIn(hidden[{i}].getBoundingClientRect()))"):
+            yield f"the {name} can't be seen"
+        browser.run(f"""hidden[{i}].style.opacity = null""")
+
+
 def check(browser, is_forced):
+    def sweep():
+        return hidden_things(browser) if is_forced else []
+
+    look(browser, """await press("Infants")""")
+    yield from sweep()
+
     look(browser, "await runIntoGlance()")
     if (filled := browser.run("meter()")) != [50] * 3:
         yield f"during the photograph, the meter's rows are {filled} percent full"
+    yield from sweep()
 
     look(browser, "await carryOn()")
     if browser.run("""contrastIn(boxOf(".gauge"))""") < 3:
         yield "Asha's gauge can't be seen"
+    yield from sweep()
 
-    look(browser, """await press("Watch it back"); await until(() => find(".moments"))
+    look(browser, """await press("Watch it back"); await press("Half speed")
       all(".moments button").find(moment => moment.textContent.includes("Caught")).click()""")
     if (filled := browser.run("meter()")) != [100] * 3:
         yield f"at the catch, the meter's rows are {filled} percent full"
@@ -88,6 +148,7 @@ def check(browser, is_forced):
             yield "the current moment doesn't look current"
     elif (color := browser.run("""shade("progress")"""))[0] < 2 * max(color[1:]):
         yield f"the meter is {color}, which isn't red"
+    yield from sweep()
 
     browser.run("""await press("Close"); await until(() => !find(".replay"))""")
 
@@ -97,7 +158,7 @@ def failures(browser):
     for colors, forced, scheme in [("dark", "active", "dark"), ("light", "active", "light"), ("ordinary", "none", "light")]:
         browser.call("Emulation.setEmulatedMedia", features=[
             {"name": "forced-colors", "value": forced}, {"name": "prefers-color-scheme", "value": scheme}])
-        for failure in check(browser, is_forced=forced == "active"):
+        for failure in dict.fromkeys(check(browser, is_forced=forced == "active")):
             yield f"in {colors} colors: {failure}"
 
 

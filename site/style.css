@@ -22,9 +22,12 @@
 
 html, body { background: var(--paper); color: var(--ink) }
 
-button:not(.primary, .ghost, .plain, [role="tab"]) { background: var(--card-paper); box-shadow: 0 0 0 1px #a8977a }
-
-button.ghost:hover { background: rgb(60 40 10 / 0.08) }
+/* With forced colors, Stet's look highlights a button that's pressed, current or chosen, and the
+   browser no longer overrides our colors in it. So wherever we color such a button, it's like this. */
+@media (forced-colors: none) {
+  button:not(.primary, .ghost, .plain, [role="tab"]) { background: var(--card-paper); box-shadow: 0 0 0 1px #a8977a }
+  button.ghost:hover { background: rgb(60 40 10 / 0.08) }
+}
 
 h1, h2, h3, p { margin: 0 }
 

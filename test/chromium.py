@@ -71,6 +71,7 @@ class Browser:
             stdin=subprocess.PIPE, stdout=subprocess.PIPE, start_new_session=True)
         self.calls = 0
         self.session = {}
+        self.unread = b""
 
     def call(self, method, **params):
         self.calls += 1
@@ -84,10 +85,11 @@ class Browser:
                 return reply["result"]
 
     def receive(self):
-        message = b""
-        while (byte := self.process.stdout.read(1)) != b"\0":
-            assert byte, "Chromium has gone"
-            message += byte
+        while b"\0" not in self.unread:
+            more = self.process.stdout.read1()
+            assert more, "Chromium has gone"
+            self.unread += more
+        message, self.unread = self.unread.split(b"\0", 1)
         return json.loads(message)
 
     def open(self, address, helpers):

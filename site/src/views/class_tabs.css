@@ -2,4 +2,6 @@
 .classes :global([role="tablist"]) { margin: 0; overflow-x: auto }
 .classes :global([role="tab"]) { white-space: nowrap }
 
-.tally { color: var(--gold) }
+@media (forced-colors: none) {
+  .tally { color: var(--gold) }
+}

@@ -9,7 +9,16 @@ button.run.held { background: var(--scarlet); color: white }
 .suspicion { gap: 0.15rem; width: 8rem; font-size: 0.85rem; color: var(--faded-ink) }
 
 progress { height: 0.6rem; background: var(--rule) }
-progress::-webkit-progress-bar { background: var(--rule) }
+progress::-webkit-progress-bar { height: 100%; background: var(--rule) }
+progress::-webkit-progress-value { height: 100% }
+
+@media (forced-colors: active) {
+  button.run.held { forced-color-adjust: none; background: Highlight; color: HighlightText }
+  progress { forced-color-adjust: none; outline: 1px solid CanvasText; background: Canvas }
+  progress::-webkit-progress-bar { background: Canvas }
+  progress::-webkit-progress-value { background: Highlight }
+  progress::-moz-progress-bar { background: Highlight }
+}
 
 .keys { color: var(--faded-ink) }
 kbd { margin-inline: 0.1rem; border: 1px solid #a8977a; background: var(--card-paper); color: var(--ink) }

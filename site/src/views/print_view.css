@@ -66,6 +66,12 @@ h3 { display: flex; justify-content: space-between; align-items: center; font-si
 .believed { position: absolute; inset-block: 0; background: #7fb58e }
 .needle { position: absolute; inset-block: -3px; width: 3px; translate: -50%; background: var(--ink) }
 
+@media (forced-colors: active) {
+  .gauge { forced-color-adjust: none; outline: 1px solid CanvasText; background: Canvas }
+  .believed { background: Highlight }
+  .needle { outline: 1px solid Canvas; background: CanvasText }
+}
+
 .width, .remark { font-size: 0.8rem; line-height: 1.2 }
 .remark { color: var(--faded-ink); font-style: italic }
 

@@ -30,7 +30,6 @@ h2 { flex: 1; font-size: 1.3rem; line-height: 1.2 }
 }
 
 .transport button { flex: none }
-.transport button[aria-pressed="true"] { background: var(--ink); color: var(--card-paper) }
 
 .slider { position: relative; flex: 1; min-width: 0 }
 .slider input { display: block; width: 100%; height: 44px; margin: 0; touch-action: none }
@@ -55,9 +54,14 @@ h2 { flex: 1; font-size: 1.3rem; line-height: 1.2 }
 .moments { margin: 0; padding: 2px; list-style: none }
 .moments li { margin: 0 }
 .moments button { display: flex; gap: 0.6rem; align-items: baseline; justify-content: start; width: 100%; padding: 0.3rem 0.5rem; text-align: start; white-space: normal }
-.moments [aria-current="true"] { background: rgb(60 40 10 / 0.1); box-shadow: inset 4px 0 var(--ink) }
-.moments b { flex: 0 0 2.9em; color: var(--scarlet); text-align: end; white-space: nowrap }
-.moments .good b { color: var(--pass) }
+.moments b { flex: 0 0 2.9em; text-align: end; white-space: nowrap }
+
+@media (forced-colors: none) {
+  .transport button[aria-pressed="true"] { background: var(--ink); color: var(--card-paper) }
+  .moments [aria-current="true"] { background: rgb(60 40 10 / 0.1); box-shadow: inset 4px 0 var(--ink) }
+  .moments b { color: var(--scarlet) }
+  .moments .good b { color: var(--pass) }
+}
 
 /* On a touch screen, whatever was tapped last goes on counting as under the pointer. */
 @media (hover: hover) {

@@ -1,1 +1,5 @@
-button { flex: none; background: none }
+button { flex: none }
+
+@media (forced-colors: none) {
+  button { background: none }
+}

@@ -23,6 +23,10 @@ canvas { position: relative; display: block; width: 100%; height: auto }
 .slit { position: absolute; inset-block: 0; width: 2px; background: #fff3b8; box-shadow: 0 0 8px 2px #ffd75e }
 .slit.capped { background: #9a9184; box-shadow: none }
 
+@media (forced-colors: active) {
+  .slit, .slit.capped { background: CanvasText }
+}
+
 .runner {
   position: absolute;
   bottom: -10px;

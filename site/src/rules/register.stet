@@ -102,6 +102,10 @@ fn end_of(place: Gap) -> Int {
 }
 
 fn judge(film: Film, from: Int, to: Int) -> Verdict {
+  claim if 32 <= to - from <= 50 {
+    result == if has_both_eyes(film, from, to) { :present } else { :half_a_face }
+  }
+
   if to - from > widest_face { return :too_wide }
   if to - from < narrowest_face { return :too_narrow }
 

@@ -1,7 +1,8 @@
 import test_tabs { BrowserTab, TestColor, becomes_true, css, wait }
 import ./player { begin, choose_class, cue, finish, hold, open_game, play }
 import ./rules/classes { Class }
-import ./rules/pilot { Dash }
+import ./rules/pilot
+import ./rules/recording { Hold }
 import ./rules/register { Mark }
 import ./rules/row { Gap }
 
@@ -190,10 +191,10 @@ test "the stage doesn't tick a face that's still being dragged out" {
 }
 
 // The ticks at which the spare gap has its gold tag, of one in each tenth of a second.
-fn ticks_tagged(tab: BrowserTab, dashes: [Dash]) -> List<Int> {
+fn ticks_tagged(tab: BrowserTab, holds: [Hold]) -> List<Int> {
   var tagged = List<Int>()
   for tick in 20..=2400 by 20 {
-    play(tab, dashes, from: tick - 20, until: tick)
+    play(tab, holds, from: tick - 20, until: tick)
     if stage_color(tab, 634, 112) == TestColor { r: 255, g: 215, b: 94, a: 255 } {
       tagged.push(tick)
     }
@@ -202,7 +203,7 @@ fn ticks_tagged(tab: BrowserTab, dashes: [Dash]) -> List<Int> {
   tagged
 }
 
-const to_spare_gap = Dash { side: :right, from: 720, to: 1000 }
+const to_spare_gap = Hold { side: :right, from: 720, to: 1000 }
 
 test "a believable face in a spare gap is tagged from when the slit has passed it" {
   set_time_limit(120s)
@@ -215,19 +216,18 @@ test "a believable face in a spare gap is tagged from when the slit has passed i
 
 test "a spare gap is never tagged if it's empty, or if the face there is too wide" {
   set_time_limit(120s)
-  (dashes, found, stars): (List<Dash>, Mark, Int) = each(
+  (holds, found, stars): (List<Hold>, Mark, Int) = each(
     ([], Mark { verdict: :absent }, 0),
     (
-      [to_spare_gap, Dash { side: :right, from: 1400, to: 1700 }],
+      [to_spare_gap, Hold { side: :right, from: 1400, to: 1700 }],
       Mark { verdict: :too_wide, width: 59 },
       2,
     ),
   )
-  expect register.mark(pilot.fly(Class.infants.sitting(), dashes).film, Gap { center: 676 })
-    == found
+  expect register.mark(pilot.fly(Class.infants.sitting(), holds).film, Gap { center: 676 }) == found
   tab = open_game()
   tab.click("Take the photograph")
-  expect ticks_tagged(tab, dashes).is_empty()
+  expect ticks_tagged(tab, holds).is_empty()
   finish(tab)
   expect tab.count(css(".stars .earned")) == stars
 }

@@ -3,17 +3,18 @@ import ./rules/units { Side }
 
 pub type Source = key(code: Text) | pointer(id: Int)
 
-data Hold { source: Source, side: Side }
+// A key or a finger that's down, and the way that it sends the runner.
+data Press { source: Source, side: Side }
 
-var holds: List<Hold> = []
+var presses: List<Press> = []
 
-// With several held at once the latest wins, and letting it go returns to the one before.
-pub live held: Side? = @holds.last()?.side
+// With several down at once the latest wins, and letting it go returns to the one before.
+pub live held: Side? = @presses.last()?.side
 
-pub fn hold(source: Source, side: Side) {
-  if not @holds.any(other => other.source == source) { @holds.push(Hold { source, side }) }
+pub fn press(source: Source, side: Side) {
+  if not @presses.any(other => other.source == source) { @presses.push(Press { source, side }) }
 }
 
-pub fn let_go(source: Source) { @holds.retain(other => other.source != source) }
+pub fn let_go(source: Source) { @presses.retain(other => other.source != source) }
 
-pub fn let_go_of_all() { @holds = [] }
+pub fn let_go_of_all() { @presses = [] }

@@ -1,9 +1,10 @@
 import test_tabs { BoundingBox, BrowserTab, TestColor, css, wait }
 import ./art/twin { head_of }
-import ./player { begin, finish, hold, open_game, play, watch_back, winning_dashes }
+import ./player { begin, finish, hold, open_game, play, watch_back, winning_holds }
 import ./rules/classes { Class }
 import ./rules/film { Film }
-import ./rules/pilot { Dash }
+import ./rules/pilot
+import ./rules/recording { Hold }
 import ./rules/units { Side }
 
 with test_tabs
@@ -79,18 +80,18 @@ test "leaving while the slit is on the face drags the child out across the print
 
 test "a camera that doubles back prints each pass in its own direction, and no column twice" {
   set_time_limit(120s)
-  (dashes, _) = winning_dashes(:whole_school)
+  (holds, _) = winning_holds(:whole_school)
   tab = begin(:whole_school)
   strip = Paper(tab, 2496)
 
   // The second pass sets off leftward at tick 2120, and covers 0.7 columns in each.
-  play(tab, dashes, until: 2820)
+  play(tab, holds, until: 2820)
   expect strip.has_only([(0, 728), (2005, 2496)])
   done = [0, 166, 727, 2005, 2038, 2495]
   early = done.map(column => strip.column(column, 238.0))
 
   // The third sets off rightward from column 728 at tick 3782, and covers 0.75.
-  play(tab, dashes, from: 2820, until: 4900)
+  play(tab, holds, from: 2820, until: 4900)
   expect strip.has_only([(0, 1567), (1612, 2496)])
   expect done.map(column => strip.column(column, 238.0)) == early
 
@@ -133,7 +134,7 @@ fn Paper.face_width(self, film: Film, center: Int) -> Int {
   last + 1 - first
 }
 
-fn fidget(side: Side, from: Int, ticks: Int) -> Dash { Dash { side, from, to: from + ticks } }
+fn fidget(side: Side, from: Int, ticks: Int) -> Hold { Hold { side, from, to: from + ticks } }
 
 // Wen is taken on a rightward pass and Wei on a leftward one, and each fidgets as the slit goes by.
 test "at the limits of belief, a face is printed as wide as the register says, on either pass" {
@@ -145,10 +146,10 @@ test "at the limits of belief, a face is printed as wide as the register says, o
     (50, 125, "Present", "believable", fidget(:right, 540, 40), fidget(:left, 2320, 50)),
     (51, 127, "Absent", "that wide", fidget(:right, 530, 50), fidget(:left, 2340, 40)),
   )
-  dashes = [wen, Dash { side: :right, from: 950, to: 1880 }, wei]
-  film = pilot.fly(Class.form_four.sitting(), dashes).film
+  holds = [wen, Hold { side: :right, from: 950, to: 1880 }, wei]
+  film = pilot.fly(Class.form_four.sitting(), holds).film
   tab = begin(:form_four)
-  play(tab, dashes, until: 2450)
+  play(tab, holds, until: 2450)
   strip = Paper(tab, 1872)
 
   // The fringe overlaps the left edge of the face by a third of a column, and can hide that column.
@@ -162,10 +163,10 @@ test "at the limits of belief, a face is printed as wide as the register says, o
 
 test "a face drops out of the print where the register stops counting it" {
   set_time_limit(120s)
-  dashes = [fidget(:right, 520, 150)]
-  film = pilot.fly(Class.form_four.sitting(), dashes).film
+  holds = [fidget(:right, 520, 150)]
+  film = pilot.fly(Class.form_four.sitting(), holds).film
   tab = begin(:form_four)
-  play(tab, dashes, until: 700)
+  play(tab, holds, until: 700)
 
   // The runner keeps pace with the slit, ducks while it's still on their face, and stays down.
   printed_width = Paper(tab, 1872).face_width(film, 156)
@@ -177,12 +178,12 @@ test "a face drops out of the print where the register stops counting it" {
 test "a creased face is printed as wide as the register says, and a break shows the hedge" {
   set_time_limit(120s)
   (ticks, width, columns_of_hedge) = each((54, 48, 0), (56, 22, 7))
-  dashes = [fidget(:left, 472, ticks)]
-  film = pilot.fly(Class.form_four.sitting(), dashes).film
+  holds = [fidget(:left, 472, ticks)]
+  film = pilot.fly(Class.form_four.sitting(), holds).film
   tab = begin(:form_four)
   play(tab, [], until: 470)
   tab.set_frame_rate(100)
-  play(tab, dashes, from: 470, until: 530, frame: 2)
+  play(tab, holds, from: 470, until: 530, frame: 2)
   tab.set_frame_rate(20)
   play(tab, [], from: 530, until: 700)
 
@@ -216,8 +217,8 @@ test "the next attempt starts on a blank print" {
 test "a replay's strip has just the columns exposed so far, whichever way it got there" {
   set_time_limit(120s)
   tab = watch_back(:form_four, [
-    Dash { side: :right, from: 920, to: 1880 },
-    Dash { side: :left, from: 3500, to: 4000 },
+    Hold { side: :right, from: 920, to: 1880 },
+    Hold { side: :left, from: 3500, to: 4000 },
   ])
   strip = Paper(tab, 1872, id: "reprint")
   names = css(".replay figcaption span")

@@ -20,7 +20,7 @@ fn run_by(event: KeyboardEvent) {
   }
 
   // A key that's still down from before mustn't start a run.
-  if not event.repeat { controls.hold(:key(event.code), side) }
+  if not event.repeat { controls.press(:key(event.code), side) }
   event.prevent_default()
 }
 

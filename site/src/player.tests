@@ -1,7 +1,8 @@
 // What the page tests have in common.
 import test_tabs { BrowserTab, becomes_true, css, open_tab, wait }
-import ./rules/pilot { Dash }
 import ./rules/classes { Class }
+import ./rules/pilot
+import ./rules/recording { Hold }
 
 // Twenty frames a second is enough to play by, and keeps the tests quick.
 pub fn open_game() -> BrowserTab {
@@ -43,16 +44,16 @@ pub fn begin(class: Class) -> BrowserTab {
 // Plays from one tick to another, with the arrow keys. `frame` is how many ticks a frame takes. If
 // every time is a multiple of it, the page's attempt is tick for tick the one that the pilot would
 // play.
-pub fn play(tab: BrowserTab, dashes: [Dash], from: Int = 0, until: Int, frame: Int = 10) {
-  require until % frame == 0 and dashes.all(dash => dash.from % frame == 0 and dash.to % frame == 0)
+pub fn play(tab: BrowserTab, holds: [Hold], from: Int = 0, until: Int, frame: Int = 10) {
+  require until % frame == 0 and holds.all(held => held.from % frame == 0 and held.to % frame == 0)
 
   var now = from
-  for dash in dashes {
-    for tick in [dash.from, dash.to] {
+  for held in holds {
+    for tick in [held.from, held.to] {
       if not from <= tick < until { continue }
       wait(5ms * (tick - now))
       now = tick
-      if tick == dash.from { tab.key_down(dash.side.name) } else { tab.key_up(dash.side.name) }
+      if tick == held.from { tab.key_down(held.side.name) } else { tab.key_up(held.side.name) }
     }
   }
 
@@ -60,11 +61,11 @@ pub fn play(tab: BrowserTab, dashes: [Dash], from: Int = 0, until: Int, frame: I
 }
 
 // The pilot's way to all three stars, in whole frames, and the column of its extra face.
-pub fn winning_dashes(class: Class) -> (List<Dash>, Int) {
+pub fn winning_holds(class: Class) -> (List<Hold>, Int) {
   sitting = class.sitting()
   for spare in sitting.spare_gaps().reversed() {
-    dashes = pilot.plan(sitting, sitting.places.map(place => place.gap) + [spare]) else continue
-    rounded = dashes.map(dash => Dash { ..dash, from: dash.from / 10 * 10, to: dash.to / 10 * 10 })
+    holds = pilot.plan(sitting, sitting.places.map(place => place.gap) + [spare]) else continue
+    rounded = holds.map(held => Hold { ..held, from: held.from / 10 * 10, to: held.to / 10 * 10 })
     return (rounded, spare.center)
   }
 
@@ -72,9 +73,9 @@ pub fn winning_dashes(class: Class) -> (List<Dash>, Int) {
 }
 
 // Takes a photograph with these holds, skips to its print, and starts its replay.
-pub fn watch_back(class: Class, dashes: [Dash]) -> BrowserTab {
+pub fn watch_back(class: Class, holds: [Hold]) -> BrowserTab {
   tab = begin(class)
-  play(tab, dashes, until: (dashes.last()?.to else 0) + 10)
+  play(tab, holds, until: (holds.last()?.to else 0) + 10)
   finish(tab)
   tab.click("Watch it back")
   tab

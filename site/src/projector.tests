@@ -1,6 +1,5 @@
 import test_tabs { BrowserTab, css, open_blank_tab, wait }
 import ./player { begin, choose_class, cue, finish, open_game, play, replay_time }
-import ./rules/pilot { Dash }
 import ./rules/units { time_in_words }
 
 with test_tabs
@@ -26,9 +25,9 @@ test "each class's example has everyone present and earns nothing, but a copy of
   expect tab.texts(css(".album > h2")) == ["The album 0 prints"]
   expect tab.stored(:local, "progress") is none
 
-  dashes = example(class).map(held => Dash { side: held.side, from: held.from, to: held.to })
+  holds = example(class)
   tab.click("Take the photograph")
-  play(tab, dashes, until: dashes[dashes.size - 1].to + 20)
+  play(tab, holds, until: holds[holds.size - 1].to + 20)
   finish(tab)
   expect tab.texts(css(".stars .earned b"))[..2] == ["Full register", "Never seen"]
   expect tab.attribute(css(".print-view"), "aria-label") == "{class.title}, print no. 1"

@@ -1,9 +1,10 @@
 import test_tabs { BrowserTab, TestColor, css }
 import ../jpeg { Picture }
-import ../player { begin, finish, headline, play, winning_dashes }
+import ../player { begin, finish, headline, play, winning_holds }
 import ../rules/classes { Class }
 import ../rules/film { Film }
-import ../rules/pilot { Dash }
+import ../rules/pilot
+import ../rules/recording { Hold }
 import ../rules/sitting { Sitting }
 
 with test_tabs
@@ -52,9 +53,9 @@ test "in every class, the saved picture is whole, and has the runner just where 
   set_time_limit(120s)
   class = each(Class.all)
   Sitting { row, places, .. } = class.sitting()
-  (dashes, extra) = winning_dashes(class)
+  (holds, extra) = winning_holds(class)
   tab = begin(class)
-  play(tab, dashes, until: dashes[dashes.size - 1].to + 10)
+  play(tab, holds, until: holds[holds.size - 1].to + 10)
   finish(tab)
   expect tab.texts(css(".register h3")) == places.map(place => "{place.name} Present")
   expect tab.texts(css(".width")) == List<Text>.filled(places.size, "100% of true width")
@@ -67,7 +68,7 @@ test "in every class, the saved picture is whole, and has the runner just where 
   expect poses.has(extra) and places.all(place => poses.has(place.gap.center))
 
   // The pilot can also be printed while sheltering in a gap, and then the film has that too.
-  film = pilot.fly(class.sitting(), dashes).film
+  film = pilot.fly(class.sitting(), holds).film
   expect poses == row.gaps.map(gap => gap.center).filter(center => {
     [center - 12, center + 10].all(column => has_blazer(film, column))
   })
@@ -78,7 +79,7 @@ test "in every class, the saved picture is whole, and has the runner just where 
 test "a triplet who was missed is named in red, and each attempt's picture is its own" {
   set_time_limit(120s)
   tab = begin(:form_four)
-  play(tab, [Dash { side: :right, from: 950, to: 1880 }], until: 1890)
+  play(tab, [Hold { side: :right, from: 950, to: 1880 }], until: 1890)
   finish(tab)
   first = save(tab)
   expect first.poses(:form_four) == [156, 1716] and first.inks(:form_four) == [:brown, :brown, :red]
@@ -93,7 +94,7 @@ test "a triplet who was missed is named in red, and each attempt's picture is it
 test "a runner who is caught is in no later place, and the picture is still finished" {
   set_time_limit(120s)
   tab = begin(:form_one)
-  play(tab, [Dash { side: :right, from: 590, to: 1010 }], until: 1020)
+  play(tab, [Hold { side: :right, from: 590, to: 1010 }], until: 1020)
   finish(tab)
   expect headline(tab) == "Caught behind the benches"
   picture = save(tab)

@@ -1,7 +1,8 @@
 import ../rules/classes { Class }
 import ../rules/film { Film }
 import ../rules/lookout { Lookout }
-import ../rules/pilot { Dash }
+import ../rules/pilot
+import ../rules/recording { Hold }
 import ../rules/register { Mark }
 import ../rules/row { Gap }
 import ../rules/sitting { Sitting }
@@ -64,17 +65,17 @@ type Lead = Int where 0 <= it <= 160
 // The light comes to Wen's face from the left at tick 517, and to Wei's from the right at 2307.
 fn expect_register_to_match_print(lead: Int, fidgets: [Fidget]) {
   sitting = Sitting { ..Class.form_four.sitting(), lookout: Lookout {} }
-  var dashes: List<Dash> = [Dash { side: :right, from: 950, to: 1880 }]
+  var holds: List<Hold> = [Hold { side: :right, from: 950, to: 1880 }]
   for start in [580, 2370] {
     var tick = start - lead
     for fidget in fidgets {
       from = tick + fidget.wait
       tick = from + fidget.length
-      dashes.push(Dash { side: fidget.side, from, to: tick })
+      holds.push(Hold { side: fidget.side, from, to: tick })
     }
   }
 
-  film = pilot.fly(sitting, dashes).film
+  film = pilot.fly(sitting, holds).film
   for gap in sitting.row.gaps {
     expect register.mark(film, gap) == mark_by_eye(film, gap)
     expect breaks(film, gap).all(columns => columns >= 6)

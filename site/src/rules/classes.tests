@@ -1,7 +1,7 @@
 import ./lookout { turning_ticks }
 import ./moments
 import ./pilot
-import ./recording
+import ./recording { Hold }
 
 fn places_of(sitting: Sitting) -> List<Gap> { sitting.places.map(place => place.gap) }
 
@@ -34,35 +34,34 @@ test "a careful player can win all three stars in every class" {
   plans =
     sitting.spare_gaps().filter_map(spare => pilot.plan(sitting, places_of(sitting) + [spare]))
   expect not plans.is_empty()
-  for dashes in plans { expect pilot.play(sitting, dashes).stars() == 3 }
+  for holds in plans { expect pilot.play(sitting, holds).stars() == 3 }
 }
 
-fn heedless_dashes(sitting: Sitting) -> List<pilot.Dash> {
+fn heedless_holds(sitting: Sitting) -> List<Hold> {
   unwatched = Sitting { ..sitting, lookout: Lookout {} }
   pilot.plan(unwatched, places_of(sitting)) else panic("there's time with nobody looking")
 }
 
 test "a player who ignores the teacher in Form I is seen for 0.525 seconds, and gets one star" {
   sitting = Class.form_one.sitting()
-  dashes = heedless_dashes(sitting)
-  expect pilot.fly(sitting, dashes).ticks_seen == 105 and pilot.play(sitting, dashes).stars() == 1
+  holds = heedless_holds(sitting)
+  expect pilot.fly(sitting, holds).ticks_seen == 105 and pilot.play(sitting, holds).stars() == 1
 }
 
 test "after Form I, a player who ignores the teachers is caught" {
   sitting = each(Class.all[2..]).sitting()
-  expect pilot.play(sitting, heedless_dashes(sitting)).conduct == :caught
+  expect pilot.play(sitting, heedless_holds(sitting)).conduct == :caught
 }
 
 test "a catch takes 0.6 seconds in every class" { expect each(Class.all).sitting().patience == 120 }
 
 test "in Form I, a run that's seen for 0.595 seconds earns a star, and one a tick sooner is caught" {
   sitting = Class.form_one.sitting()
-  spared = [pilot.Dash { side: :right, from: 627, to: 1447 }]
+  spared = [Hold { side: :right, from: 627, to: 1447 }]
   expect pilot.fly(sitting, spared).ticks_seen == 119 and pilot.play(sitting, spared).stars() == 1
 
-  sooner = [pilot.Dash { side: :right, from: 626, to: 1446 }]
-  caught = moments.moments(sitting, [recording.Hold { side: :right, from: 626, to: 1446 }])
-    .first_where(moment => moment.event == :caught)
+  sooner = [Hold { side: :right, from: 626, to: 1446 }]
+  caught = moments.moments(sitting, sooner).first_where(moment => moment.event == :caught)
   expect caught?.tick == 1019 and pilot.play(sitting, sooner).stars() == 0
 }
 

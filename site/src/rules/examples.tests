@@ -1,5 +1,5 @@
 import ./moments { moments }
-import ./pilot { Dash }
+import ./pilot
 
 test "every example has each pupil present, and no other moment" {
   class = each(Class.all)
@@ -22,16 +22,16 @@ test "a copy of an example earns two stars, even with any of its times a tenth o
 
   // Each digit of `slips`, in base 3, makes one press or release early, exact or late.
   for slips in 0..Int(9).pow(holds.size) {
-    dashes = List.filled_by(holds.size, i => {
+    copied = List.filled_by(holds.size, i => {
       pair = slips / Int(9).pow(i) % 9
-      Dash {
+      Hold {
         side: holds[i].side,
         from: holds[i].from + 20 * (pair / 3 - 1),
         to: holds[i].to + 20 * (pair % 3 - 1),
       }
     })
 
-    outcome = pilot.play(sitting, dashes)
+    outcome = pilot.play(sitting, copied)
     expect outcome.has(:full_register) and outcome.has(:never_seen)
   }
 }

@@ -1,20 +1,20 @@
 import ./classes { Class }
 import ./lookout { Lookout }
-import ./pilot { Dash }
+import ./recording { Hold }
 import ./sitting { Sitting }
 import ./units { Side }
 
 // The control is held to the right between two ticks.
 fn heard(class: Class, from: Int, to: Int) -> List<Noise> {
-  heard_in(class, [Dash { side: :right, from, to }])
+  heard_in(class, [Hold { side: :right, from, to }])
 }
 
 // Noises that go on all the time are left out.
-fn heard_in(class: Class, dashes: [Dash]) -> List<Noise> {
+fn heard_in(class: Class, holds: [Hold]) -> List<Noise> {
   var attempt = Attempt(class.sitting()), all = List<Noise>()
   while not attempt.is_over() {
     before = attempt.now
-    exposed = attempt.step(dashes.first_where(dash => dash.from <= before.tick < dash.to)?.side)
+    exposed = attempt.step(holds.first_where(hold => hold.from <= before.tick < hold.to)?.side)
     all.append(noises(before, attempt, exposed))
   }
 
@@ -51,11 +51,8 @@ test "a teacher coughs before a glance, and whistles once at a catch" {
 }
 
 test "there's no whistle for a runner who lets go a quarter of a second after being seen" {
-  dashes = [
-    Dash { side: :right, from: 1000, to: 1630 },
-    Dash { side: :right, from: 1920, to: 2220 },
-  ]
-  expect heard_in(:form_one, dashes).filter(noise => noise is not :ahem | :pop)
+  holds = [Hold { side: :right, from: 1000, to: 1630 }, Hold { side: :right, from: 1920, to: 2220 }]
+  expect heard_in(:form_one, holds).filter(noise => noise is not :ahem | :pop)
     == [:present, :present]
 }
 
@@ -69,20 +66,20 @@ test "however the runner fidgets, each place is announced once, as it's marked" 
 ) {
   set_time_limit(120s)
   sitting = Sitting { ..Class.form_four.sitting(), lookout: Lookout {} }
-  var dashes: List<Dash> = [Dash { side: :right, from: 950, to: 1880 }]
+  var holds: List<Hold> = [Hold { side: :right, from: 950, to: 1880 }]
   for start in [470, 2270] {
     var tick = start
     for fidget in fidgets {
       from = tick + fidget.wait
       tick = from + fidget.length
-      dashes.push(Dash { side: fidget.side, from, to: tick })
+      holds.push(Hold { side: fidget.side, from, to: tick })
     }
   }
 
   var attempt = Attempt(sitting), announced = List<Noise>()
   while not attempt.is_over() {
     before = attempt.now
-    exposed = attempt.step(dashes.first_where(dash => dash.from <= before.tick < dash.to)?.side)
+    exposed = attempt.step(holds.first_where(hold => hold.from <= before.tick < hold.to)?.side)
     announced.append(noises(before, attempt, exposed).filter(noise => noise is :present | :absent))
   }
 

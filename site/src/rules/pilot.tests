@@ -1,6 +1,7 @@
 // A careful player with a person's reflexes, who shows that the classes can be won.
 import ./attempt { Attempt }
 import ./outcome { Outcome }
+import ./recording { Hold }
 import ./row { Gap }
 import ./runner { Runner }
 import ./sitting { Sitting }
@@ -9,19 +10,16 @@ import ./units { Side }
 // The pilot is this many ticks late for every cue, and only takes openings that last that long.
 const reaction = 60
 
-// The control is held from tick `from` until tick `to`.
-pub data Dash { side: Side, from: Int, to: Int }
-
 // A way of getting to a gap unseen, and the tick when the runner is standing still there.
-data Route { gap: Gap, dashes: List<Dash> = [], arrival: Int = 0 }
+data Route { gap: Gap, holds: List<Hold> = [], arrival: Int = 0 }
 
-pub fn play(sitting: Sitting, dashes: [Dash]) -> Outcome { Outcome.of(fly(sitting, dashes)) }
+pub fn play(sitting: Sitting, holds: [Hold]) -> Outcome { Outcome.of(fly(sitting, holds)) }
 
-pub fn fly(sitting: Sitting, dashes: [Dash]) -> Attempt {
+pub fn fly(sitting: Sitting, holds: [Hold]) -> Attempt {
   var attempt = Attempt(sitting)
   while not attempt.is_over() {
     tick = attempt.now.tick
-    _ = attempt.step(dashes.first_where(dash => dash.from <= tick < dash.to)?.side)
+    _ = attempt.step(holds.first_where(hold => hold.from <= tick < hold.to)?.side)
   }
 
   attempt
@@ -36,7 +34,7 @@ pub fn exposure(sitting: Sitting, gap: Gap) -> (Int, Int) {
 }
 
 // Poses in each gap in the order that the camera reaches them, if there's time to.
-pub fn plan(sitting: Sitting, poses: [Gap]) -> List<Dash>? {
+pub fn plan(sitting: Sitting, poses: [Gap]) -> List<Hold>? {
   var route = Route { gap: sitting.places[0].gap }
   for gap in poses.sorted_by(gap => exposure(sitting, gap)) {
     (first, last) = exposure(sitting, gap)
@@ -45,7 +43,7 @@ pub fn plan(sitting: Sitting, poses: [Gap]) -> List<Dash>? {
     route.arrival = last
   }
 
-  route.dashes
+  route.holds
 }
 
 // Standing in a gap is always safe, so the earliest way to reach each one is the best.
@@ -80,8 +78,8 @@ fn hop(sitting: Sitting, route: Route, goal: Gap) -> Route? {
   for cue in route.arrival..sitting.camera.duration() by 10 {
     if not is_clear(sitting, path, cue) or not is_clear(sitting, path, cue + reaction) { continue }
     from = cue + reaction
-    dashes = route.dashes + [Dash { side, from, to: from + held }]
-    return Route { gap: goal, dashes, arrival: from + path.size }
+    holds = route.holds + [Hold { side, from, to: from + held }]
+    return Route { gap: goal, holds, arrival: from + path.size }
   }
 
   none

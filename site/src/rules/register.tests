@@ -1,6 +1,7 @@
 import ./classes { Class }
 import ./film { Instant, Marking }
-import ./pilot { Dash }
+import ./pilot
+import ./recording { Hold }
 import ./runner { Runner }
 
 const place = Gap { center: 100 }
@@ -77,11 +78,11 @@ test "a good face counts even beside a wider, bad one" {
   expect mark(smeared, place) == Mark { verdict: :present, width: 40 }
 }
 
-fn left(from: Int, to: Int) -> Dash { Dash { side: :left, from, to } }
-fn right(from: Int, to: Int) -> Dash { Dash { side: :right, from, to } }
+fn left(from: Int, to: Int) -> Hold { Hold { side: :left, from, to } }
+fn right(from: Int, to: Int) -> Hold { Hold { side: :right, from, to } }
 
 test "a false start creases a face, which is still measured from cheek to cheek" {
-  (fidgets, verdict, width, stars): (List<Dash>, Verdict, Int, Int) = each(
+  (fidgets, verdict, width, stars): (List<Hold>, Verdict, Int, Int) = each(
     ([left(560, 612)], :present, 46, 2),
     ([right(593, 645)], :present, 41, 2),
     ([left(516, 568), right(578, 610)], :too_wide, 62, 0),

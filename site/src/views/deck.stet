@@ -70,7 +70,7 @@ view RunButton(side: Side) {
     class.held={controls.held == side}
     aria-label="Hold to run {side.name}"
     tabindex="-1"
-    on.pointerdown={if event.button == 0 { controls.hold(:pointer(event.id), side) }}
+    on.pointerdown={if event.button == 0 { controls.press(:pointer(event.id), side) }}
     on.pointermove={}
     on.pointerup={controls.let_go(:pointer(event.id))}
     on.pointercancel={controls.let_go(:pointer(event.id))}

@@ -1,7 +1,7 @@
 import test_tabs { BoundingBox, BrowserTab, becomes_true, css, wait }
 import ../player { begin, choose_class, cue, finish, hold, open_game, play }
 import ../rules/classes { Class }
-import ../rules/pilot { Dash }
+import ../rules/recording { Hold }
 
 with test_tabs
 
@@ -43,8 +43,8 @@ test "posing in the spare gap on the way earns the third star" {
 }
 
 // In Form I the first glance is red until tick 1020, and the second from 1580 to 1880.
-fn leave_at(tick: Int) -> List<Dash> {
-  [Dash { side: :right, from: tick, to: tick + 440 }, Dash { side: :right, from: 1890, to: 2300 }]
+fn leave_at(tick: Int) -> List<Hold> {
+  [Hold { side: :right, from: tick, to: tick + 440 }, Hold { side: :right, from: 1890, to: 2300 }]
 }
 
 test "a glimpse costs that attempt its second star, and leaves the next attempt alone" {
@@ -68,11 +68,8 @@ test "a glimpse costs that attempt its second star, and leaves the next attempt 
 test "letting go a quarter of a second after being seen is in time for a full register" {
   set_time_limit(120s)
   tab = begin(:form_one)
-  dashes = [
-    Dash { side: :right, from: 1000, to: 1630 },
-    Dash { side: :right, from: 1920, to: 2220 },
-  ]
-  play(tab, dashes, until: 2230)
+  holds = [Hold { side: :right, from: 1000, to: 1630 }, Hold { side: :right, from: 1920, to: 2220 }]
+  play(tab, holds, until: 2230)
   expect tab.attribute(css("progress"), "value") == "80"
   finish(tab)
   expect register_lines(tab) == ["Asha Present", "Anika Present"]
@@ -113,10 +110,10 @@ test "a face of believable width is present, however odd it looks" {
 
 test "a face with a crease in it is marked by its whole width, on its card and in its replay" {
   set_time_limit(120s)
-  (fidgets, stamp, width, stars, tag): (List<Dash>, Text, Text, Int, Text) = each(
-    ([Dash { side: :left, from: 560, to: 612 }], "Present", "115%", 2, "✓"),
+  (fidgets, stamp, width, stars, tag): (List<Hold>, Text, Text, Int, Text) = each(
+    ([Hold { side: :left, from: 560, to: 612 }], "Present", "115%", 2, "✓"),
     (
-      [Dash { side: :left, from: 516, to: 568 }, Dash { side: :right, from: 578, to: 610 }],
+      [Hold { side: :left, from: 516, to: 568 }, Hold { side: :right, from: 578, to: 610 }],
       "Absent",
       "155%",
       0,
@@ -128,7 +125,7 @@ test "a face with a crease in it is marked by its whole width, on its card and i
   tab.set_frame_rate(100)
   play(tab, fidgets, from: 500, until: 620, frame: 2)
   tab.set_frame_rate(20)
-  play(tab, [Dash { side: :right, from: 740, to: 1320 }], from: 620, until: 1330)
+  play(tab, [Hold { side: :right, from: 740, to: 1320 }], from: 620, until: 1330)
   finish(tab)
   expect register_lines(tab) == ["Alfie {stamp}", "Archie Present"]
   expect tab.texts(css(".width"))[0] == "{width} of true width" and earned(tab).size == stars

@@ -2,11 +2,11 @@ import test_tabs { BrowserTab, TestColor, becomes_true, css, role, wait }
 import ../player {
   begin, choose_class, cue, finish, hold, open_game, play, replay_time, watch_back,
 }
-import ../rules/pilot { Dash }
+import ../rules/recording { Hold }
 
 with test_tabs
 
-const clean_dash = Dash { side: :right, from: 720, to: 1300 }
+const clean_dash = Hold { side: :right, from: 720, to: 1300 }
 
 fn is_playing(tab: BrowserTab) -> Bool {
   tab.attribute(css(".transport .primary"), "aria-label") == "Pause"
@@ -102,7 +102,7 @@ test "a print is watched from the album after a reload, with its pause left out"
   tab.press("escape")
   wait(7s)
   tab.click("Carry on")
-  play(tab, [Dash { side: :right, from: 700, to: 1520 }], from: 200, until: 1530)
+  play(tab, [Hold { side: :right, from: 700, to: 1520 }], from: 200, until: 1530)
   seen = tab.attribute(css("progress"), "value")
   finish(tab)
   expect tab.count(css(".stars .earned")) == 1
@@ -241,7 +241,7 @@ test "a print can't be watched until the attempt that's under way has made its o
   expect tab.texts(css(".replay h2")) == ["Replay Infants, print no. 1"]
 }
 
-const into_two_glances = Dash { side: :right, from: 640, to: 1560 }
+const into_two_glances = Hold { side: :right, from: 640, to: 1560 }
 
 const two_glimpses: List<Text> = [
   "2.5 s Tobi: present",
@@ -337,7 +337,7 @@ test "the teacher who sees the runner is pointed out, and not one behind a prefe
 
 test "a teacher who is off the screen is pointed out from its edge" {
   set_time_limit(120s)
-  tab = watch_back(:form_one, [Dash { side: :right, from: 700, to: 1520 }])
+  tab = watch_back(:form_one, [Hold { side: :right, from: 700, to: 1520 }])
   tab.resize(390, 800)
   tab.click("4.8 s Seen for 0.3 s")
   wait(1.5s)

@@ -52,7 +52,7 @@ fn press(pointer: Int) {
   match game.phase {
     :ready => game.start()
     :paused => game.resume()
-    :playing => controls.hold(:pointer(pointer), coach.way_to_run(game.attempt))
+    :playing => controls.press(:pointer(pointer), coach.way_to_run(game.attempt))
     :hurrying | :developing | :finished(_, _) => {}
   }
 }

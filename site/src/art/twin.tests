@@ -1,11 +1,8 @@
-import ../rules/classes { Class }
+import ../rules/fidgets { Fidget, fidgeting, unwatched_form_four }
 import ../rules/film { Film }
-import ../rules/lookout { Lookout }
 import ../rules/pilot
-import ../rules/recording { Hold }
 import ../rules/register { Mark }
 import ../rules/row { Gap }
-import ../rules/sitting { Sitting }
 import ../rules/units { Side }
 
 // How far the middle of this column is to the right of the nose, if any of the face is drawn there
@@ -56,26 +53,16 @@ fn breaks(film: Film, gap: Gap) -> List<Int> {
     .filter(columns => columns > 0)
 }
 
-// A wait and then a push on the control, in ticks. It takes 51 to duck from standing.
-data Fidget { side: Side, wait: Wait, length: Length }
+// These fidgets are brief, so that three fit under the light. From standing, it takes 51 ticks to
+// be down in the lane, and 56 for the face to go out of sight.
 type Wait = Int where 0 <= it <= 40
 type Length = Int where 0 <= it <= 70
 type Lead = Int where 0 <= it <= 160
 
 // The light comes to Wen's face from the left at tick 517, and to Wei's from the right at 2307.
-fn expect_register_to_match_print(lead: Int, fidgets: [Fidget]) {
-  sitting = Sitting { ..Class.form_four.sitting(), lookout: Lookout {} }
-  var holds: List<Hold> = [Hold { side: :right, from: 950, to: 1880 }]
-  for start in [580, 2370] {
-    var tick = start - lead
-    for fidget in fidgets {
-      from = tick + fidget.wait
-      tick = from + fidget.length
-      holds.push(Hold { side: fidget.side, from, to: tick })
-    }
-  }
-
-  film = pilot.fly(sitting, holds).film
+fn expect_register_to_match_print(lead: Int, moves: [Fidget]) {
+  sitting = unwatched_form_four()
+  film = pilot.fly(sitting, fidgeting(moves, 580 - lead, 2370 - lead)).film
   for gap in sitting.row.gaps {
     expect register.mark(film, gap) == mark_by_eye(film, gap)
     expect breaks(film, gap).all(columns => columns >= 6)
@@ -84,10 +71,11 @@ fn expect_register_to_match_print(lead: Int, fidgets: [Fidget]) {
 
 test "however the runner fidgets, the register measures the face that's drawn, and a break is plain" (
   lead: Lead,
-  fidgets: [Fidget; 3],
+  moves: [(Side, Wait, Length); 3],
 ) {
   set_time_limit(120s)
-  expect_register_to_match_print(lead, fidgets)
+  brief = moves.map(((side, wait, length)) => Fidget { side, wait, length })
+  expect_register_to_match_print(lead, brief)
 }
 
 test "after a duck of any depth, the register measures the face that's drawn, and a break is plain" {

@@ -1,8 +1,18 @@
 import ./classes { Class }
-import ./lookout { Lookout }
+import ./fidgets { Fidget, fidgeting, unwatched_form_four }
+import ./pilot
 import ./recording { Hold }
 import ./sitting { Sitting }
-import ./units { Side }
+
+// The finished attempt, and every noise that it made.
+fn listen(sitting: Sitting, holds: [Hold]) -> (Attempt, List<Noise>) {
+  var all = List<Noise>()
+  finished = pilot.fly_observed(sitting, holds, (before, attempt, exposed) => {
+    all.append(noises(before, attempt, exposed))
+  })
+
+  (finished, all)
+}
 
 // The control is held to the right between two ticks.
 fn heard(class: Class, from: Int, to: Int) -> List<Noise> {
@@ -11,13 +21,7 @@ fn heard(class: Class, from: Int, to: Int) -> List<Noise> {
 
 // Noises that go on all the time are left out.
 fn heard_in(class: Class, holds: [Hold]) -> List<Noise> {
-  var attempt = Attempt(class.sitting()), all = List<Noise>()
-  while not attempt.is_over() {
-    before = attempt.now
-    exposed = attempt.step(holds.first_where(hold => hold.from <= before.tick < hold.to)?.side)
-    all.append(noises(before, attempt, exposed))
-  }
-
+  (_, all) = listen(class.sitting(), holds)
   all.filter(noise => noise is not :clockwork | :footstep | :glimpse)
 }
 
@@ -56,32 +60,12 @@ test "there's no whistle for a runner who lets go a quarter of a second after be
     == [:present, :present]
 }
 
-// A wait and then a push on the control, in ticks.
-data Fidget { side: Side, wait: Wait, length: Wait }
-type Wait = Int where 0 <= it <= 90
-
-// Wen is taken on a rightward pass and Wei on a leftward one, and each fidgets as the slit comes.
 test "however the runner fidgets, each place is announced once, as it's marked" (
-  fidgets: [Fidget; 2],
+  moves: [Fidget; 2],
 ) {
   set_time_limit(120s)
-  sitting = Sitting { ..Class.form_four.sitting(), lookout: Lookout {} }
-  var holds: List<Hold> = [Hold { side: :right, from: 950, to: 1880 }]
-  for start in [470, 2270] {
-    var tick = start
-    for fidget in fidgets {
-      from = tick + fidget.wait
-      tick = from + fidget.length
-      holds.push(Hold { side: fidget.side, from, to: tick })
-    }
-  }
-
-  var attempt = Attempt(sitting), announced = List<Noise>()
-  while not attempt.is_over() {
-    before = attempt.now
-    exposed = attempt.step(holds.first_where(hold => hold.from <= before.tick < hold.to)?.side)
-    announced.append(noises(before, attempt, exposed).filter(noise => noise is :present | :absent))
-  }
+  sitting = unwatched_form_four()
+  (attempt, all) = listen(sitting, fidgeting(moves, 470, 2270))
 
   // A face in a spare gap is announced too, but nobody is missed from one.
   var marked = List<Noise>()
@@ -93,5 +77,5 @@ test "however the runner fidgets, each place is announced once, as it's marked" 
     }
   }
 
-  expect announced == marked
+  expect all.filter(noise => noise is :present | :absent) == marked
 }

@@ -1,5 +1,6 @@
 // A careful player with a person's reflexes, who shows that the classes can be won.
 import ./attempt { Attempt }
+import ./film { Instant }
 import ./outcome { Outcome }
 import ./recording { Hold }
 import ./row { Gap }
@@ -16,10 +17,21 @@ data Route { gap: Gap, holds: List<Hold> = [], arrival: Int = 0 }
 pub fn play(sitting: Sitting, holds: [Hold]) -> Outcome { Outcome.of(fly(sitting, holds)) }
 
 pub fn fly(sitting: Sitting, holds: [Hold]) -> Attempt {
+  fly_observed(sitting, holds, (_, _, _) => {})
+}
+
+// After each step, `observe` is given the instant before it, the attempt, and the column that was
+// exposed. Replays are checked against this, so it uses nothing of theirs.
+pub fn fly_observed(
+  sitting: Sitting,
+  holds: [Hold],
+  observe: fn(Instant, Attempt, Int?),
+) -> Attempt {
   var attempt = Attempt(sitting)
   while not attempt.is_over() {
-    tick = attempt.now.tick
-    _ = attempt.step(holds.first_where(hold => hold.from <= tick < hold.to)?.side)
+    before = attempt.now
+    exposed = attempt.step(holds.first_where(hold => hold.from <= before.tick < hold.to)?.side)
+    observe(before, attempt, exposed)
   }
 
   attempt

@@ -1,14 +1,13 @@
 import test_tabs { BrowserTab, TestColor, becomes_true, css, wait }
-import ./player { begin, choose_class, cue, finish, hold, open_game, play }
+import ./player { begin, choose_class, finish, hold, open_game, play }
 import ./rules/classes { Class }
 import ./rules/pilot
 import ./rules/recording { Hold }
 import ./rules/register { Mark }
 import ./rules/row { Gap }
+import ./screen { cue, earned, picture }
 
 with test_tabs
-
-const picture = css("#stage canvas")
 
 test "holding Space runs to the twin's place, and letting go pops up there" {
   set_time_limit(120s)
@@ -58,7 +57,7 @@ test "a player who acts on the cue's words a quarter of a second later gets a fu
   }
 
   finish(tab)
-  expect tab.texts(css(".stars .earned b")).has("Full register")
+  expect earned(tab).has("Full register")
 }
 
 test "a finger on the picture runs, and an interrupted touch lets go" {
@@ -229,7 +228,7 @@ test "a spare gap is never tagged if it's empty, or if the face there is too wid
   tab.click("Take the photograph")
   expect ticks_tagged(tab, holds).is_empty()
   finish(tab)
-  expect tab.count(css(".stars .earned")) == stars
+  expect earned(tab).size == stars
 }
 
 test "a glance is amber and then red, and stops at a prefect" {

@@ -6,6 +6,7 @@ import ./rules/film { Film }
 import ./rules/pilot
 import ./rules/recording { Hold }
 import ./rules/units { Side }
+import ./screen { register_lines, replay_names, replay_suspicion, widths }
 
 with test_tabs
 
@@ -156,8 +157,8 @@ test "at the limits of belief, a face is printed as wide as the register says, o
   for center in [156, 1716] { expect width - 1 <= strip.face_width(film, center) <= width }
 
   finish(tab)
-  expect tab.texts(css(".width")) == ["{percent}% of true width", "{percent}% of true width"]
-  expect tab.texts(css(".register h3")) == ["Wen {stamp}", "Wei {stamp}", "Win Absent"]
+  expect widths(tab) == ["{percent}% of true width", "{percent}% of true width"]
+  expect register_lines(tab) == ["Wen {stamp}", "Wei {stamp}", "Win Absent"]
   expect tab.texts(css(".remark"))[..2].all(remark => remark.contains(reason))
 }
 
@@ -171,7 +172,7 @@ test "a face drops out of the print where the register stops counting it" {
   // The runner keeps pace with the slit, ducks while it's still on their face, and stays down.
   printed_width = Paper(tab, 1872).face_width(film, 156)
   finish(tab)
-  expect tab.texts(css(".width")) == ["90% of true width"] and printed_width == 36
+  expect widths(tab) == ["90% of true width"] and printed_width == 36
   expect tab.texts(css(".remark"))[0] == "That's only one side of a face."
 }
 
@@ -198,7 +199,7 @@ test "a creased face is printed as wide as the register says, and a break shows 
   expect width - 1 <= widest <= width
 
   finish(tab)
-  expect tab.texts(css(".width")) == ["{width * 100 / 40}% of true width"]
+  expect widths(tab) == ["{width * 100 / 40}% of true width"]
 }
 
 test "the next attempt starts on a blank print" {
@@ -221,13 +222,12 @@ test "a replay's strip has just the columns exposed so far, whichever way it got
     Hold { side: :left, from: 3500, to: 4000 },
   ])
   strip = Paper(tab, 1872, id: "reprint")
-  names = css(".replay figcaption span")
 
   // The slit sets off at 1.5 seconds, and covers 125 columns in each.
   wait(2s)
   tab.click("Pause")
   wait(0.1s)
-  expect strip.has_only([(0, 63)]) and tab.texts(names) == ["Wen", "Wei", "Win"]
+  expect strip.has_only([(0, 63)]) and replay_names(tab) == ["Wen", "Wei", "Win"]
 
   // The second pass sets off leftward at tick 2081, and covers 0.6 columns in each.
   jumps: List<(Text, List<(Int, Int)>, List<Text>, Bool)> = [
@@ -239,8 +239,8 @@ test "a replay's strip has just the columns exposed so far, whichever way it got
   for (time, stretches, marks, is_suspected) in jumps {
     tab.type("Time", time)
     wait(0.1s)
-    expect strip.has_only(stretches) and tab.texts(names) == marks
-    expect (tab.attribute(css(".replay progress"), "value") != "0") == is_suspected
+    expect strip.has_only(stretches) and replay_names(tab) == marks
+    expect (replay_suspicion(tab) != "0") == is_suspected
   }
 
   expect [156, 468, 884, 1196, 1508, 1716].filter(

@@ -1,4 +1,4 @@
-// What the page tests have in common.
+// How the page tests play. What they read back is in screen.tests.
 import test_tabs { BrowserTab, becomes_true, css, open_tab, wait }
 import ./rules/classes { Class }
 import ./rules/pilot
@@ -18,15 +18,18 @@ pub fn hold(tab: BrowserTab, key: Str, time: Duration) {
   tab.key_up(key)
 }
 
-pub fn cue(tab: BrowserTab) -> Text { tab.texts(css(".cue")).join("") }
-
 // Lets the camera run to its end, and waits for the print.
 pub fn finish(tab: BrowserTab) {
   if tab.is_enabled("Skip to the print") { tab.click("Skip to the print") }
   expect becomes_true(30s, () => tab.is_visible(css(".print-view")))
 }
 
-pub fn headline(tab: BrowserTab) -> Text { tab.texts(css(".print-view h2")).join("") }
+// From the start of a photograph in Infants, this gets both twins present, and waits for the print.
+pub fn win_infants(tab: BrowserTab) {
+  wait(3.6s)
+  hold(tab, "space", 2.9s)
+  finish(tab)
+}
 
 pub fn choose_class(tab: BrowserTab, title: Str) {
   tab.click(css("[role=tab]", text: "{title} ☆☆☆"))
@@ -80,5 +83,3 @@ pub fn watch_back(class: Class, holds: [Hold]) -> BrowserTab {
   tab.click("Watch it back")
   tab
 }
-
-pub fn replay_time(tab: BrowserTab) -> Text { tab.texts(css(".time b")).join("") }

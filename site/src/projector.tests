@@ -1,6 +1,10 @@
-import test_tabs { BrowserTab, css, open_blank_tab, wait }
-import ./player { begin, choose_class, cue, finish, open_game, play, replay_time }
+import test_tabs { css, open_blank_tab, wait }
+import ./player { begin, choose_class, finish, hold, open_game, play }
 import ./rules/units { time_in_words }
+import ./screen {
+  album_heading, cue, earned, headline, holding, replay_names, replay_suspicion, replay_time,
+  selected,
+}
 
 with test_tabs
 
@@ -18,18 +22,18 @@ test "each class's example has everyone present and earns nothing, but a copy of
   expect tab.texts(css(".moments span")) == names.map(name => "{name}: present")
   wait(5ms * end + 0.5s)
   expect replay_time(tab) == time_in_words(end) and tab.is_visible("Play")
-  expect tab.attribute(css(".replay progress"), "value") == "0"
-  expect tab.texts(css(".replay figcaption span")) == names.map(name => "✓ {name}")
+  expect replay_suspicion(tab) == "0"
+  expect replay_names(tab) == names.map(name => "✓ {name}")
   tab.press("escape")
-  expect tab.texts(css("[role=tab][aria-selected=true]")) == ["{class.title} ☆☆☆"]
-  expect tab.texts(css(".album > h2")) == ["The album 0 prints"]
+  expect selected(tab) == ["{class.title} ☆☆☆"]
+  expect album_heading(tab) == ["The album 0 prints"]
   expect tab.stored(:local, "progress") is none
 
   holds = example(class)
   tab.click("Take the photograph")
   play(tab, holds, until: holds[holds.size - 1].to + 20)
   finish(tab)
-  expect tab.texts(css(".stars .earned b"))[..2] == ["Full register", "Never seen"]
+  expect earned(tab)[..2] == ["Full register", "Never seen"]
   expect tab.attribute(css(".print-view"), "aria-label") == "{class.title}, print no. 1"
   expect not tab.is_visible("Show me how")
 }
@@ -42,7 +46,7 @@ test "a finished print with no stars offers its class's example, and is still th
   tab.click("Show me how")
   expect tab.texts(css(".replay h2")) == ["Example Form I"]
   tab.click("Close")
-  expect player.headline(tab) == "Anika is marked absent" and tab.is_focused("Show me how")
+  expect headline(tab) == "Anika is marked absent" and tab.is_focused("Show me how")
 }
 
 test "the game's keys and a press on the picture move nobody, and start no photograph" {
@@ -51,11 +55,11 @@ test "the game's keys and a press on the picture move nobody, and start no photo
   tab.click("Show me how")
   runner = css(".replay .runner")
   place = tab.bounding_box(runner)
-  for key in ["a", "d"] { player.hold(tab, key, 1s) }
+  for key in ["a", "d"] { hold(tab, key, 1s) }
   tab.point_at(css(".replay .stage canvas"), 200.0, 100.0)
   tab.pointer_down()
   wait(1s)
-  expect tab.bounding_box(runner) == place and tab.texts(css(".holding")) == ["Nothing held"]
+  expect tab.bounding_box(runner) == place and holding(tab) == "Nothing held"
   tab.pointer_up()
   expect replay_time(tab) == "3.0 s"
   tab.press("space")

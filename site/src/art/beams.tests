@@ -1,11 +1,10 @@
-import test_tabs { BrowserTab, TestColor, css, wait }
+import test_tabs { BrowserTab, TestColor, wait }
 import ../player { choose_class, open_game }
+import ../screen { picture }
 
 with test_tabs
 
 type Light = plain | amber | red
-
-const picture = css("#stage canvas")
 
 // The runner keeps to their own place in these tests, so the view starts at column 0.
 fn color_at(tab: BrowserTab, column: Int, y: Int) -> TestColor {

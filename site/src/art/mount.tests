@@ -1,11 +1,12 @@
-import test_tabs { BrowserTab, TestColor, css }
+import test_tabs { BrowserTab, TestColor }
 import ../jpeg { Picture }
-import ../player { begin, finish, headline, play, winning_holds }
+import ../player { begin, finish, play, winning_holds }
 import ../rules/classes { Class }
 import ../rules/film { Film }
 import ../rules/pilot
 import ../rules/recording { Hold }
 import ../rules/sitting { Sitting }
+import ../screen { headline, register_lines, selected, widths }
 
 with test_tabs
 
@@ -57,9 +58,9 @@ test "in every class, the saved picture is whole, and has the runner just where 
   tab = begin(class)
   play(tab, holds, until: holds[holds.size - 1].to + 10)
   finish(tab)
-  expect tab.texts(css(".register h3")) == places.map(place => "{place.name} Present")
-  expect tab.texts(css(".width")) == List<Text>.filled(places.size, "100% of true width")
-  expect tab.texts(css("[role=tab][aria-selected=true]")) == ["{class.title} ★★★"]
+  expect register_lines(tab) == places.map(place => "{place.name} Present")
+  expect widths(tab) == List<Text>.filled(places.size, "100% of true width")
+  expect selected(tab) == ["{class.title} ★★★"]
 
   picture = save(tab)
   expect (picture.width, picture.height) == (2 * (row.width + 72), 1240)

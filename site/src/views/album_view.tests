@@ -1,7 +1,8 @@
 import json
 import test_tabs { BrowserTab, becomes_true, css, role, wait }
-import ../player { choose_class, cue, finish, hold, open_game }
+import ../player { choose_class, finish, open_game, win_infants }
 import ../rules/outcome { Outcome }
+import ../screen { album_heading, cue }
 
 with test_tabs
 
@@ -20,9 +21,7 @@ test "every attempt leaves its own print, newest first, and they outlast a reloa
   expect tab.is_visible("Every attempt leaves a print here, however it comes out.")
   stand_still(tab)
   tab.click("Take it again")
-  wait(3.6s)
-  hold(tab, "space", 2.9s)
-  finish(tab)
+  win_infants(tab)
   expect lists(tab, ["Infants, print no. 2", "Infants, print no. 1"])
   tab.click("Save")
   wait(1s)
@@ -96,7 +95,7 @@ test "older prints are shown when they're asked for" {
   tab = open_game()
   tab.set_frame_rate(10)
   for _ in 0..7 { stand_still(tab) }
-  expect becomes_true(5s, () => tab.texts(css(".album h2")) == ["The album 7 prints"])
+  expect becomes_true(5s, () => album_heading(tab) == ["The album 7 prints"])
   expect tab.count(css(".album li")) == 6
   tab.click("Show older prints")
   expect tab.count(css(".album li")) == 7 and not tab.is_visible("Show older prints")
@@ -117,7 +116,7 @@ test "the oldest print on show stays open when the photograph that was winding o
   tab.click("Take the photograph")
   tab.click("Skip to the print")
   tab.click("Open Infants, print no. 1")
-  expect becomes_true(30s, () => tab.texts(css(".album > h2")) == ["The album 7 prints"])
+  expect becomes_true(30s, () => album_heading(tab) == ["The album 7 prints"])
   expect tab.is_visible(role(:dialog, "Infants, print no. 1"))
 }
 

@@ -1,17 +1,14 @@
-import test_tabs { BrowserTab, becomes_true, css, open_blank_tab, wait }
-import ../player { choose_class, cue, finish, headline, hold, open_game }
+import test_tabs { becomes_true, css, open_blank_tab, wait }
+import ../player { choose_class, finish, hold, open_game, win_infants }
+import ../screen { chosen_tab, cue, headline, register_lines, selected, suspicion }
 
 with test_tabs
-
-fn selected(tab: BrowserTab) -> List<Text> { tab.texts(css("[role=tab][aria-selected=true]")) }
 
 test "stars are kept through a worse attempt and a reload, which opens on the next class" {
   set_time_limit(120s)
   tab = open_game()
   tab.click("Take the photograph")
-  wait(3.6s)
-  hold(tab, "space", 2.9s)
-  finish(tab)
+  win_infants(tab)
   expect selected(tab) == ["Infants ★★☆"] and tab.is_focused("On to Form I")
   tab.click("Take it again")
   finish(tab)
@@ -26,13 +23,11 @@ test "the next class is judged by its own places, and its stars are its own" {
   set_time_limit(120s)
   tab = open_game()
   tab.click("Take the photograph")
-  wait(3.6s)
-  hold(tab, "space", 2.9s)
-  finish(tab)
+  win_infants(tab)
   tab.click("On to Form I")
   tab.click("Take the photograph")
   finish(tab)
-  expect tab.texts(css(".register h3")) == ["Asha Present", "Anika Absent"]
+  expect register_lines(tab) == ["Asha Present", "Anika Absent"]
   expect tab.texts(css("[role=tab]"))[..2] == ["Infants ★★☆", "Form I ☆☆☆"]
 }
 
@@ -42,24 +37,23 @@ test "the class can't be changed in the middle of a photograph" {
   tab.press("space")
   expect cue(tab) == "You're Dot. Keep still until the light has passed."
   tab.press("escape")
-  tab.press_in(css("[role=tab][aria-selected=true]"), "right")
+  tab.press_in(chosen_tab, "right")
   expect selected(tab) == ["Form III ☆☆☆"] and cue(tab) == "Paused. Nobody move."
 }
 
 test "the arrow keys still run once the class's own tab has the focus" {
   set_time_limit(120s)
   tab = open_game()
-  own_tab = css("[role=tab][aria-selected=true]")
   tab.click("Take the photograph")
   if each(true, false) {
-    tab.click(own_tab)
+    tab.click(chosen_tab)
   } else {
     for _ in 0..2 {
-      if not tab.is_focused(own_tab) { tab.press("shift+tab") }
+      if not tab.is_focused(chosen_tab) { tab.press("shift+tab") }
     }
   }
 
-  expect tab.is_focused(own_tab)
+  expect tab.is_focused(chosen_tab)
   wait(3.7s)
   hold(tab, "right", 2.9s)
   finish(tab)
@@ -69,12 +63,11 @@ test "the arrow keys still run once the class's own tab has the focus" {
 test "between photographs, the arrow keys move along the tabs" {
   set_time_limit(120s)
   tab = open_game()
-  own_tab = css("[role=tab][aria-selected=true]")
-  tab.press_in(own_tab, "right")
+  tab.press_in(chosen_tab, "right")
   expect selected(tab) == ["Form I ☆☆☆"]
   tab.click("Take the photograph")
   finish(tab)
-  tab.press_in(own_tab, "left")
+  tab.press_in(chosen_tab, "left")
   expect selected(tab) == ["Infants ☆☆☆"]
 }
 
@@ -84,13 +77,13 @@ test "running through a red glance is caught, and still makes a print" {
   choose_class(tab, "Form I")
   tab.click("Take the photograph")
   wait(2.95s)
-  expect tab.attribute(css("progress"), "value") == "0"
+  expect suspicion(tab) == "0"
   hold(tab, "space", 2.1s)
   expect cue(tab) == "Caught! The camera carries on without you."
-  expect tab.attribute(css("progress"), "value") == "100"
+  expect suspicion(tab) == "100"
   finish(tab)
   expect headline(tab) == "Caught behind the benches"
-  expect tab.texts(css(".register h3")) == ["Asha Present", "Anika Absent"]
+  expect register_lines(tab) == ["Asha Present", "Anika Absent"]
 }
 
 test "one button is enough for triplets and a camera that doubles back" {
@@ -106,7 +99,7 @@ test "one button is enough for triplets and a camera that doubles back" {
   hold(tab, "space", 1.95s)
   finish(tab)
   expect headline(tab) == "All three present!"
-  expect tab.texts(css(".register h3")) == ["Wen Present", "Wei Present", "Win Present"]
+  expect register_lines(tab) == ["Wen Present", "Wei Present", "Win Present"]
 }
 
 // The album is on disk at once, but a browser that's killed can lose a minute of other saves.
@@ -114,9 +107,7 @@ test "a browser that's killed after a print keeps its stars, and doesn't use its
   set_time_limit(120s)
   tab = open_game()
   tab.click("Take the photograph")
-  wait(3.6s)
-  hold(tab, "space", 2.9s)
-  finish(tab)
+  win_infants(tab)
   expect becomes_true(10s, () => tab.is_visible("Open Infants, print no. 1"))
   tab.close()
 

@@ -1,23 +1,19 @@
 import test_tabs { BoundingBox, BrowserTab, becomes_true, css, wait }
-import ../player { begin, choose_class, cue, finish, hold, open_game, play }
+import ../player { begin, choose_class, finish, hold, open_game, play, win_infants }
 import ../rules/classes { Class }
 import ../rules/recording { Hold }
+import ../screen { album_heading, cue, earned, register_lines, replay_names, suspicion, widths }
 
 with test_tabs
-
-fn register_lines(tab: BrowserTab) -> List<Text> { tab.texts(css(".register h3")) }
-fn earned(tab: BrowserTab) -> List<Text> { tab.texts(css(".stars .earned b")) }
 
 test "a clean dash has both twins marked present, and the print can be saved" {
   set_time_limit(120s)
   tab = open_game()
   tab.click("Take the photograph")
-  wait(3.6s)
-  hold(tab, "space", 2.9s)
-  finish(tab)
-  expect player.headline(tab) == "Both twins present!"
+  win_infants(tab)
+  expect screen.headline(tab) == "Both twins present!"
   expect register_lines(tab) == ["Alfie Present", "Archie Present"]
-  expect tab.texts(css(".width")) == ["100% of true width", "100% of true width"]
+  expect widths(tab) == ["100% of true width", "100% of true width"]
   expect earned(tab) == ["Full register", "Never seen"]
 
   // Archie is at column 1144, and the mount adds 36 columns at each end of the 1352.
@@ -51,16 +47,16 @@ test "a glimpse costs that attempt its second star, and leaves the next attempt 
   set_time_limit(120s)
   tab = begin(:form_one)
   play(tab, leave_at(720), until: 1100)
-  suspicion = tab.attribute(css("progress"), "value")
-  expect suspicion != "0" and suspicion != "100"
+  seen = suspicion(tab)
+  expect seen != "0" and seen != "100"
   play(tab, leave_at(720), from: 1100, until: 2310)
-  expect tab.attribute(css("progress"), "value") == suspicion
+  expect suspicion(tab) == seen
   finish(tab)
   expect earned(tab) == ["Full register", "One too many"]
 
   tab.click("Take it again")
   play(tab, leave_at(810), until: 2310)
-  expect tab.attribute(css("progress"), "value") == "0"
+  expect suspicion(tab) == "0"
   finish(tab)
   expect earned(tab) == ["Full register", "Never seen", "One too many"]
 }
@@ -70,7 +66,7 @@ test "letting go a quarter of a second after being seen is in time for a full re
   tab = begin(:form_one)
   holds = [Hold { side: :right, from: 1000, to: 1630 }, Hold { side: :right, from: 1920, to: 2220 }]
   play(tab, holds, until: 2230)
-  expect tab.attribute(css("progress"), "value") == "80"
+  expect suspicion(tab) == "80"
   finish(tab)
   expect register_lines(tab) == ["Asha Present", "Anika Present"]
   expect earned(tab) == ["Full register"]
@@ -83,14 +79,14 @@ test "leaving too soon and never arriving has both marked absent, each for its o
   wait(3.25s)
   hold(tab, "space", 1.5s)
   finish(tab)
-  expect player.headline(tab) == "Alfie and Archie are marked absent"
+  expect screen.headline(tab) == "Alfie and Archie are marked absent"
   expect register_lines(tab) == ["Alfie Absent", "Archie Absent"]
   expect tab.texts(css(".remark"))
     == ["Nobody's face is that wide. You moved along with the light.", "No face in this place."]
 
   // The face begins at column 188. The slit is at 219 when the key goes down, and covers 31 more in
   // the quarter of a second that it takes to duck. That makes 62 columns for a true 40.
-  expect tab.texts(css(".width")) == ["155% of true width"]
+  expect widths(tab) == ["155% of true width"]
   expect tab.attribute(css(".needle"), "style") == "left: 77%;"
   expect earned(tab).is_empty()
 }
@@ -105,7 +101,7 @@ test "a face of believable width is present, however odd it looks" {
   wait(1s)
   finish(tab)
   expect register_lines(tab) == ["Alfie Present", "Archie Absent"]
-  expect tab.texts(css(".width")) == ["87% of true width"]
+  expect widths(tab) == ["87% of true width"]
 }
 
 test "a face with a crease in it is marked by its whole width, on its card and in its replay" {
@@ -128,11 +124,11 @@ test "a face with a crease in it is marked by its whole width, on its card and i
   play(tab, [Hold { side: :right, from: 740, to: 1320 }], from: 620, until: 1330)
   finish(tab)
   expect register_lines(tab) == ["Alfie {stamp}", "Archie Present"]
-  expect tab.texts(css(".width"))[0] == "{width} of true width" and earned(tab).size == stars
+  expect widths(tab)[0] == "{width} of true width" and earned(tab).size == stars
 
   tab.click("Watch it back")
   tab.type("Time", "12.3")
-  expect tab.texts(css(".replay figcaption span")) == ["{tag} Alfie", "✓ Archie"]
+  expect replay_names(tab) == ["{tag} Alfie", "✓ Archie"]
 }
 
 fn contains(outer: BoundingBox, inner: BoundingBox) -> Bool {
@@ -215,7 +211,7 @@ test "a print that's finished behind the album's has its picture in view once th
   tab.click("Take it again")
   tab.click("Skip to the print")
   tab.click("Open Infants, print no. 1")
-  expect becomes_true(30s, () => tab.texts(css(".album > h2")) == ["The album 2 prints"])
+  expect becomes_true(30s, () => album_heading(tab) == ["The album 2 prints"])
   expect shows_whole_picture(tab, "dialog", width, height)
   tab.press("enter")
   expect shows_whole_picture(tab, "[role=tabpanel]", width, height)

@@ -1,21 +1,14 @@
 import test_tabs { BrowserTab, TestColor, becomes_true, css, role, wait }
-import ../player {
-  begin, choose_class, cue, finish, hold, open_game, play, replay_time, watch_back,
-}
+import ../player { begin, choose_class, finish, open_game, play, watch_back }
 import ../rules/recording { Hold }
+import ../screen {
+  album_heading, cue, earned, headline, holding, is_playing, register_lines, replay_moments,
+  replay_names, replay_suspicion, replay_time, selected, suspicion, widths,
+}
 
 with test_tabs
 
 const clean_dash = Hold { side: :right, from: 720, to: 1300 }
-
-fn is_playing(tab: BrowserTab) -> Bool {
-  tab.attribute(css(".transport .primary"), "aria-label") == "Pause"
-}
-
-fn holding(tab: BrowserTab) -> Text { tab.texts(css(".holding")).join("") }
-fn suspicion(tab: BrowserTab) -> Text? { tab.attribute(css(".replay progress"), "value") }
-
-fn listed(tab: BrowserTab) -> List<Text> { tab.texts(css(".moments button")) }
 
 test "a replay keeps true speed after a skip, shows what was held, and starts over from its end" {
   set_time_limit(120s)
@@ -32,7 +25,7 @@ test "a replay keeps true speed after a skip, shows what was held, and starts ov
 
   wait(100ms)
   expect not is_playing(tab) and replay_time(tab) == "12.3 s" and tab.value("Time") == "12.3"
-  expect tab.texts(css(".replay figcaption span")) == ["✓ Alfie", "✓ Archie"]
+  expect replay_names(tab) == ["✓ Alfie", "✓ Archie"]
   tab.press("space")
   wait(1s)
   expect is_playing(tab) and replay_time(tab) == "1.0 s"
@@ -103,28 +96,29 @@ test "a print is watched from the album after a reload, with its pause left out"
   wait(7s)
   tab.click("Carry on")
   play(tab, [Hold { side: :right, from: 700, to: 1520 }], from: 200, until: 1530)
-  seen = tab.attribute(css("progress"), "value")
+  seen = suspicion(tab)
   finish(tab)
-  expect tab.count(css(".stars .earned")) == 1
+  expect earned(tab).size == 1
   wait(1s)
   tab.reload()
   choose_class(tab, "Form III")
   tab.click("Open Form I, print no. 1")
   tab.click("Watch it back")
   expect tab.texts(css(".replay h2")) == ["Replay Form I, print no. 1"]
-  expect listed(tab) == ["2.5 s Asha: present", "4.8 s Seen for 0.3 s", "13.8 s Anika: present"]
+  expect replay_moments(tab)
+    == ["2.5 s Asha: present", "4.8 s Seen for 0.3 s", "13.8 s Anika: present"]
   wait(3.4s)
-  expect holding(tab) == "Nothing held" and suspicion(tab) == "0"
+  expect holding(tab) == "Nothing held" and replay_suspicion(tab) == "0"
   wait(0.1s)
   expect holding(tab) == "Holding right →"
   wait(3s)
-  expect suspicion(tab) == seen and seen == "38"
+  expect replay_suspicion(tab) == seen and seen == "38"
 
   tab.press("escape")
   expect tab.count(css(".replay")) == 0 and tab.is_visible(role(:dialog, "Form I, print no. 1"))
   expect tab.is_focused("Watch it back")
   tab.click("Close")
-  expect tab.texts(css("[role=tab][aria-selected=true]")) == ["Form III ☆☆☆"]
+  expect selected(tab) == ["Form III ☆☆☆"]
   expect tab.is_visible("Take the photograph")
 }
 
@@ -134,8 +128,8 @@ test "watching a print back earns nothing, and Close returns to it" {
   progress = tab.stored(:local, "progress")
   wait(13s)
   tab.click("Close")
-  expect player.headline(tab) == "Both twins present!" and tab.count(css(".replay")) == 0
-  expect tab.texts(css(".album > h2")) == ["The album 1 print"]
+  expect headline(tab) == "Both twins present!" and tab.count(css(".replay")) == 0
+  expect album_heading(tab) == ["The album 1 print"]
   expect tab.stored(:local, "progress") == progress and progress is not none
 }
 
@@ -153,8 +147,8 @@ test "a print from before there were replays opens as it did" {
   tab.reload()
   tab.click("Open Infants, print no. 7")
   expect becomes_true(5s, () => tab.is_visible(css("dialog .frame img")))
-  expect tab.texts(css(".register h3")) == ["Alfie Present", "Archie Present"]
-  expect tab.texts(css(".stars .earned b")) == ["Full register", "Never seen"]
+  expect register_lines(tab) == ["Alfie Present", "Archie Present"]
+  expect earned(tab) == ["Full register", "Never seen"]
   expect tab.texts(css(".summary button")) == ["Close", "Throw away", "Save"]
 }
 
@@ -179,20 +173,21 @@ fn watch_stored(record: Str, title: Str) -> BrowserTab {
 test "a print that was caught at 0.35 seconds is still caught there in its replay" {
   set_time_limit(120s)
   tab = watch_stored(old_catch, "Form II, print no. 7")
-  expect listed(tab)
+  expect replay_moments(tab)
     == ["2.5 s Tobi: present", "5.7 s Seen for 0.4 s", "6.1 s Caught", "15.2 s Femi: absent"]
   tab.click("6.1 s Caught")
-  expect suspicion(tab) == "100"
+  expect replay_suspicion(tab) == "100"
   tab.type("Time", "16.5")
-  expect tab.texts(css(".replay figcaption span")) == ["✓ Tobi", "✗ Femi"]
+  expect replay_names(tab) == ["✓ Tobi", "✗ Femi"]
 }
 
 test "a glimpse from when a catch took 0.35 seconds fills as much of the meter as it did" {
   set_time_limit(120s)
   tab = watch_stored(old_glimpse, "Form I, print no. 7")
-  expect listed(tab) == ["2.5 s Asha: present", "4.8 s Seen for 0.3 s", "13.8 s Anika: present"]
+  expect replay_moments(tab)
+    == ["2.5 s Asha: present", "4.8 s Seen for 0.3 s", "13.8 s Anika: present"]
   tab.click("13.8 s Anika: present")
-  expect suspicion(tab) == "65"
+  expect replay_suspicion(tab) == "65"
 }
 
 test "a print that gives its teachers' patience is played back with that" {
@@ -200,7 +195,7 @@ test "a print that gives its teachers' patience is played back with that" {
   record = old_glimpse.replace(`"holds"`, `"patience":92,"holds"`)
   tab = watch_stored(record, "Form I, print no. 7")
   tab.click("13.8 s Anika: present")
-  expect suspicion(tab) == "50"
+  expect replay_suspicion(tab) == "50"
 }
 
 // These two were kept when any crease broke a face, which they don't say.
@@ -214,13 +209,13 @@ test "a print that was marked when any crease broke a face keeps its register, i
     (old_wide_face, "Present", "82%", 2, "present", "✓"),
   )
   tab = open_stored(record, "Infants, print no. 7")
-  expect tab.texts(css(".register h3")) == ["Alfie {stamp}", "Archie Present"]
-  expect tab.texts(css(".width"))[0] == "{width} of true width"
-  expect tab.count(css(".stars .earned")) == stars
+  expect register_lines(tab) == ["Alfie {stamp}", "Archie Present"]
+  expect widths(tab)[0] == "{width} of true width"
+  expect earned(tab).size == stars
   tab.click("Watch it back")
-  expect listed(tab) == ["3.0 s Alfie: {moment}", "10.4 s Archie: present"]
+  expect replay_moments(tab) == ["3.0 s Alfie: {moment}", "10.4 s Archie: present"]
   tab.type("Time", "12.3")
-  expect tab.texts(css(".replay figcaption span")) == ["{tag} Alfie", "✓ Archie"]
+  expect replay_names(tab) == ["{tag} Alfie", "✓ Archie"]
 }
 
 test "a print can't be watched until the attempt that's under way has made its own" {
@@ -236,7 +231,7 @@ test "a print can't be watched until the attempt that's under way has made its o
   tab.click("Open Infants, print no. 1")
   expect tab.is_disabled(button)
   expect becomes_true(30s, () => tab.is_enabled(button))
-  expect becomes_true(5s, () => tab.texts(css(".album > h2")) == ["The album 2 prints"])
+  expect becomes_true(5s, () => album_heading(tab) == ["The album 2 prints"])
   tab.click(button)
   expect tab.texts(css(".replay h2")) == ["Replay Infants, print no. 1"]
 }
@@ -256,23 +251,23 @@ test "the meter waits at two thirds for a second glimpse, and that catch outlast
   tab = begin(:form_two)
   for (from, until, level) in [(0, 1250, "67"), (1250, 1510, "67"), (1510, 1570, "100")] {
     play(tab, [into_two_glances], from: from, until: until)
-    expect tab.attribute(css("progress"), "value") == level
+    expect suspicion(tab) == level
   }
 
   finish(tab)
-  expect player.headline(tab) == "Caught behind the benches"
+  expect headline(tab) == "Caught behind the benches"
   expect becomes_true(10s, () => tab.is_visible("Open Form II, print no. 1"))
   wait(1s)
   tab.reload()
   tab.click("Open Form II, print no. 1")
   tab.click("Watch it back")
-  expect listed(tab) == two_glimpses
+  expect replay_moments(tab) == two_glimpses
 }
 
 test "the moments are listed and marked, and choosing one pauses there" {
   set_time_limit(120s)
   tab = watch_back(:form_two, [into_two_glances])
-  expect listed(tab) == two_glimpses
+  expect replay_moments(tab) == two_glimpses
   track = tab.bounding_box(css(".marks"))
   marks = tab.bounding_boxes(css(".marks span"))
 
@@ -288,7 +283,7 @@ test "the moments are listed and marked, and choosing one pauses there" {
   ] {
     tab.click(moment)
     wait(1s)
-    expect replay_time(tab) == time and not is_playing(tab) and suspicion(tab) == level
+    expect replay_time(tab) == time and not is_playing(tab) and replay_suspicion(tab) == level
     expect tab.texts(css(".moments [aria-current=true]")) == [moment]
     tab.press("space")
     expect is_playing(tab)

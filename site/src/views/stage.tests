@@ -1,9 +1,8 @@
 import test_tabs { BrowserTab, css, open_blank_tab, wait }
-import ../player { cue }
+import ../screen { cue, picture }
 
 with test_tabs
 
-const picture = css("#stage canvas")
 const keep_still = "You're Asha. Keep still until the light has passed."
 
 fn form_one_on_phone(width: Int, height: Int) -> BrowserTab {

@@ -58,3 +58,23 @@ test "a glance only gets past a prefect while they're drawn bent down, and after
   wait(1.7s)
   expect lane(tab, [470]) == unlit and color_at(tab, 170, 124) == blazer
 }
+
+test "a glance is amber and then red, and stops at a prefect" {
+  set_time_limit(120s)
+  tab = open_game()
+  choose_class(tab, "Form II")
+  tab.click("Take the photograph")
+
+  // The teacher is at column 26 and the prefect at 338. The view starts at column 0 here.
+  scale = tab.bounding_box(picture).height / 480.0
+  (before, beyond, y) = (150.0 * scale, 470.0 * scale, 85.0 * scale)
+  wait(0.5s)
+  (plain, hidden) = (tab.color_at(picture, before, y), tab.color_at(picture, beyond, y))
+  wait(3s)
+  amber = tab.color_at(picture, before, y)
+  expect amber.b < plain.b - 20 and amber.g > plain.g - 20
+  wait(1s)
+  red = tab.color_at(picture, before, y)
+  expect red.g < plain.g - 50 and red.r > plain.r
+  expect tab.color_at(picture, beyond, y) == hidden
+}

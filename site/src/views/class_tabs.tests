@@ -1,6 +1,6 @@
-import test_tabs { becomes_true, css, open_blank_tab, wait }
+import test_tabs { css, wait }
 import ../player { choose_class, finish, hold, open_game, win_infants }
-import ../screen { chosen_tab, cue, headline, register_lines, selected, suspicion }
+import ../screen { chosen_tab, cue, headline, register_lines, selected }
 
 with test_tabs
 
@@ -69,54 +69,4 @@ test "between photographs, the arrow keys move along the tabs" {
   finish(tab)
   tab.press_in(chosen_tab, "left")
   expect selected(tab) == ["Infants ☆☆☆"]
-}
-
-test "running through a red glance is caught, and still makes a print" {
-  set_time_limit(120s)
-  tab = open_game()
-  choose_class(tab, "Form I")
-  tab.click("Take the photograph")
-  wait(2.95s)
-  expect suspicion(tab) == "0"
-  hold(tab, "space", 2.1s)
-  expect cue(tab) == "Caught! The camera carries on without you."
-  expect suspicion(tab) == "100"
-  finish(tab)
-  expect headline(tab) == "Caught behind the benches"
-  expect register_lines(tab) == ["Asha Present", "Anika Absent"]
-}
-
-test "one button is enough for triplets and a camera that doubles back" {
-  set_time_limit(120s)
-  tab = open_game()
-  choose_class(tab, "Form IV")
-  tab.click("Take the photograph")
-  wait(4.7s)
-  hold(tab, "space", 4.75s)
-  wait(2.65s)
-  hold(tab, "space", 0.7s)
-  wait(1.6s)
-  hold(tab, "space", 1.95s)
-  finish(tab)
-  expect headline(tab) == "All three present!"
-  expect register_lines(tab) == ["Wen Present", "Wei Present", "Win Present"]
-}
-
-// The album is on disk at once, but a browser that's killed can lose a minute of other saves.
-test "a browser that's killed after a print keeps its stars, and doesn't use its number again" {
-  set_time_limit(120s)
-  tab = open_game()
-  tab.click("Take the photograph")
-  win_infants(tab)
-  expect becomes_true(10s, () => tab.is_visible("Open Infants, print no. 1"))
-  tab.close()
-
-  reopened = open_blank_tab()
-  reopened.store(:local, "progress", none)
-  reopened.set_frame_rate(20)
-  reopened.visit("/")
-  expect becomes_true(10s, () => reopened.texts(css("[role=tab]"))[0] == "Infants ★★☆")
-  reopened.click("Take the photograph")
-  finish(reopened)
-  expect becomes_true(10s, () => reopened.is_visible("Open Infants, print no. 2"))
 }

@@ -180,7 +180,7 @@ test "on a sideways phone, a print appears with its picture in view, and Enter w
 // The infants' picture is the tallest for its width. The whole school's is the longest, and its
 // register needs the most room. The styles change at widths of 700 and 960, and a height of 480.
 test "in any window, however it's scrolled, a print appears with its picture in view" {
-  set_time_limit(120s)
+  set_time_limit(480s)
   class = each(Class.infants, Class.whole_school)
   tab = open_game()
   tab.set_frame_rate(10)

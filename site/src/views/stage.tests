@@ -1,5 +1,11 @@
-import test_tabs { BrowserTab, css, open_blank_tab, wait }
-import ../screen { cue, picture }
+import test_tabs { BrowserTab, TestColor, css, open_blank_tab, wait }
+import ../player { finish, hold, open_game, play }
+import ../rules/classes { Class }
+import ../rules/pilot
+import ../rules/recording { Hold }
+import ../rules/register { Mark }
+import ../rules/row { Gap }
+import ../screen { cue, earned, picture }
 
 with test_tabs
 
@@ -65,4 +71,102 @@ test "a touch anywhere on the picture starts or resumes the photograph, and does
       tab.tap(css("[role=tab]", text: "Form I ☆☆☆"))
     }
   }
+}
+
+test "a finger on the picture runs, and an interrupted touch lets go" {
+  set_time_limit(120s)
+  tab = open_game()
+  tab.tap(picture)
+  wait(3.6s)
+  tab.finger_down(picture, 300.0, 100.0)
+  wait(1s)
+  expect cue(tab) == "Let go at Archie's place."
+  tab.cancel_touch()
+  wait(1s)
+  expect cue(tab) == "Now! Hold to run to Archie's place."
+}
+
+// The window is wide enough for all 1352 columns of the infants, so they're centered.
+fn stage_color(tab: BrowserTab, column: Int, y: Int) -> TestColor {
+  box = tab.bounding_box(picture)
+  scale = box.height / 480.0
+  tab.color_at(picture, box.width / 2.0 + F64(column - 676) * scale, F64(y) * scale)
+}
+
+test "the stage marks a place as soon as it's taken, and points to the nearest gap" {
+  set_time_limit(120s)
+  tab = open_game()
+  tab.click("Take the photograph")
+  wait(3s)
+  expect stage_color(tab, 166, 112) == TestColor { r: 255, g: 250, b: 240, a: 255 }
+  wait(0.8s)
+  expect stage_color(tab, 166, 112) == TestColor { r: 44, g: 107, b: 65, a: 255 }
+
+  // After two seconds the runner is a little past the spare gap, which is still the nearest.
+  tab.key_down("space")
+  wait(2s)
+  expect stage_color(tab, 676, 222) == TestColor { r: 210, g: 54, b: 43, a: 255 }
+}
+
+test "the stage marks a spoiled face as absent, as the register will" {
+  set_time_limit(120s)
+  tab = open_game()
+  tab.click("Take the photograph")
+  wait(3.25s)
+  hold(tab, "d", 1s)
+  expect stage_color(tab, 166, 112) == TestColor { r: 143, g: 29, b: 21, a: 255 }
+}
+
+test "the stage doesn't tick a face that's still being dragged out" {
+  set_time_limit(120s)
+  tab = open_game()
+  tab.click("Take the photograph")
+  wait(3.25s)
+  tab.key_down("d")
+  for _ in 0..12 {
+    wait(50ms)
+    expect stage_color(tab, 166, 112) != TestColor { r: 44, g: 107, b: 65, a: 255 }
+  }
+}
+
+// The ticks at which the spare gap has its gold tag, of one in each tenth of a second.
+fn ticks_tagged(tab: BrowserTab, holds: [Hold]) -> List<Int> {
+  var tagged = List<Int>()
+  for tick in 20..=2400 by 20 {
+    play(tab, holds, from: tick - 20, until: tick)
+    if stage_color(tab, 634, 112) == TestColor { r: 255, g: 215, b: 94, a: 255 } {
+      tagged.push(tick)
+    }
+  }
+
+  tagged
+}
+
+const to_spare_gap = Hold { side: :right, from: 720, to: 1000 }
+
+test "a believable face in a spare gap is tagged from when the slit has passed it" {
+  set_time_limit(120s)
+  tab = open_game()
+  tab.click("Take the photograph")
+
+  // The face ends at column 696, which the slit reaches at tick 1414.
+  expect ticks_tagged(tab, [to_spare_gap]) == List.filled_by(50, i => 1420 + 20 * i)
+}
+
+test "a spare gap is never tagged if it's empty, or if the face there is too wide" {
+  set_time_limit(120s)
+  (holds, found, stars): (List<Hold>, Mark, Int) = each(
+    ([], Mark { verdict: :absent }, 0),
+    (
+      [to_spare_gap, Hold { side: :right, from: 1400, to: 1700 }],
+      Mark { verdict: :too_wide, width: 59 },
+      2,
+    ),
+  )
+  expect register.mark(pilot.fly(Class.infants.sitting(), holds).film, Gap { center: 676 }) == found
+  tab = open_game()
+  tab.click("Take the photograph")
+  expect ticks_tagged(tab, holds).is_empty()
+  finish(tab)
+  expect earned(tab).size == stars
 }

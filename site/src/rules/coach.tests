@@ -127,12 +127,9 @@ fn has_reached(attempt: Attempt, name: Str, reach: Int) -> Bool {
   )
 }
 
-test "doing just what the cue says gets a full register, at once or 0.15 or 0.25 seconds later" {
-  expect obey(each(Class.all), each(0, 30, 50), 52).has(:full_register)
-}
-
-// The cue is shown up to a frame after it changes, so this allows for ten ticks more.
-test "so does any steady delay up to 0.25 seconds, wherever the place counts as reached" {
+// A player is promised a quarter of a second, and the cue is shown up to ten ticks after it
+// changes. The place counts as reached a child sooner, at its edge, or at its middle.
+test "doing just what the cue says gets a full register, at any steady delay up to 0.3 seconds" {
   set_time_limit(120s)
   (class, reach) = (each(Class.all), each(104, 52, 1))
   for delay in 0..=60 { expect obey(class, delay, reach).has(:full_register) }

@@ -22,6 +22,18 @@ const press = async words => {
   button().click()
 }
 
+// A browser can wipe a canvas at any time. It may then tell the page, which is what `restore` does.
+const wipe = canvas => { canvas.width = canvas.width }
+const restore = canvas => canvas.dispatchEvent(new Event("contextrestored"))
+
+// A digest of what a canvas or a picture shows, down to this many pixels from its top.
+const digest = async (picture, height = picture.height) => {
+  const pen = new OffscreenCanvas(picture.naturalWidth ?? picture.width, height).getContext("2d")
+  pen.drawImage(picture, 0, 0)
+  const pixels = pen.getImageData(0, 0, pen.canvas.width, height).data
+  return new Uint32Array(await crypto.subtle.digest("SHA-256", pixels)).join()
+}
+
 // Takes a photograph, holding each [key, from, to] between those seconds. The page is handed its
 // frames one by one, a tenth of a second apart, so it plays out the same on any machine. It waits
 // for `between` before each one.

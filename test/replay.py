@@ -30,11 +30,6 @@ CanvasRenderingContext2D.prototype.drawImage = function (source, ...place) {
   return drawImage.call(this, source, ...place)
 }
 
-const digest = async canvas => {
-  const pixels = canvas.getContext("2d").getImageData(0, 0, canvas.width, canvas.height).data
-  return new Uint32Array(await crypto.subtle.digest("SHA-256", pixels)).join()
-}
-
 const dragTo = async seconds => {
   const slider = find(".replay input")
   slider.value = seconds
@@ -46,13 +41,13 @@ const dragTo = async seconds => {
 const tagsAt = async seconds => {
   await dragTo(seconds)
   tags.clear()
-  await wipe(find(".replay .stage canvas"))
+  await redraw(find(".replay .stage canvas"))
   return [...tags].sort()
 }
 
-const wipe = async canvas => {
-  canvas.width = canvas.width
-  canvas.dispatchEvent(new Event("contextrestored"))
+const redraw = async canvas => {
+  wipe(canvas)
+  restore(canvas)
   await frames(3)
 }
 """
@@ -87,7 +82,7 @@ def failures(browser):
         yield "the strip isn't the print after dragging both ways"
 
     for canvas in ["""find("#reprint")""", "sheet"]:
-        browser.run(f"await dragTo(12); await wipe({canvas}); await dragTo(99)")
+        browser.run(f"await dragTo(12); await redraw({canvas}); await dragTo(99)")
         if browser.run(STRIP) != printed:
             yield f"the strip isn't the print after {canvas} is wiped"
 

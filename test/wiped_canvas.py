@@ -8,16 +8,6 @@ from chromium import check_site
 # Nobody moves in these photographs, so every one should come out the same.
 HELPERS = """
 const slitPasses = percent => until(() => parseFloat(find(".slit")?.style.left) >= percent)
-const wipe = canvas => { canvas.width = canvas.width }
-const restore = canvas => canvas.dispatchEvent(new Event("contextrestored"))
-
-// A digest of what a canvas or a picture shows, down to this many pixels from its top.
-const digest = async (picture, height = picture.height) => {
-  const pen = new OffscreenCanvas(picture.naturalWidth ?? picture.width, height).getContext("2d")
-  pen.drawImage(picture, 0, 0)
-  const pixels = pen.getImageData(0, 0, pen.canvas.width, height).data
-  return new Uint32Array(await crypto.subtle.digest("SHA-256", pixels)).join()
-}
 
 // The print's number is below the part that's read.
 const photograph = async mishap => {

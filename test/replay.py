@@ -56,6 +56,17 @@ HOLDS = [("ArrowRight", 4.6, 9.4), ("ArrowLeft", 17.5, 20)]
 STRIP = """await digest(find("#reprint"))"""
 
 
+def with_sound_off(browser):
+    browser.reload()
+    browser.run("""await until(() => find("[aria-label=Sound]")); find("[aria-label=Sound]").click()
+      await play("Infants", [["ArrowRight", 3.7, 6.6]])
+      await press("Watch it back"); await until(() => find("[aria-label=Play]"))""")
+    seen = browser.run("""[tones, ...texts(".print-view h2, .time b"),
+      find(".replay [aria-label=Sound]").ariaPressed]""")
+    if seen != [[], "Both twins present!", "12.3 s", "false"]:
+        yield f"with the sound off, the tones, the print, the time and the button are {seen}"
+
+
 def failures(browser):
     heard = browser.run(f"""await play("Form IV", {json.dumps(HOLDS)}); tones""")
     printed = browser.run("await digest(paper)")
@@ -89,6 +100,8 @@ def failures(browser):
     browser.run("""for (const moment of all(".moments button")) { moment.click(); await frames(3) }""")
     if browser.run("tones"):
         yield "jumping isn't silent"
+
+    yield from with_sound_off(browser)
 
 
 check_site(HELPERS, failures)

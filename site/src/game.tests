@@ -1,6 +1,6 @@
 import test_tabs { becomes_true, css, open_blank_tab, wait }
 import ./player { choose_class, finish, hold, open_game, win_infants }
-import ./screen { headline, register_lines, suspicion }
+import ./screen { column_of, headline, register_lines, suspicion }
 
 with test_tabs
 
@@ -106,4 +106,28 @@ test "a browser that's killed after a print keeps its stars, and doesn't use its
   reopened.click("Take the photograph")
   finish(reopened)
   expect becomes_true(10s, () => reopened.is_visible("Open Infants, print no. 2"))
+}
+
+test "a frame that takes half a second only moves a photograph on by a tenth" {
+  set_time_limit(120s)
+  tab = open_game()
+  tab.set_frame_rate(2)
+  tab.click("Take the photograph")
+  wait(33 * 500ms)
+  expect screen.cue(tab) == "You're Alfie. Keep still until the light has passed."
+  wait(500ms)
+  expect screen.cue(tab) == "Now! Hold to run to Archie's place."
+}
+
+test "skipping winds the camera on seven times as fast, and nobody can run meanwhile" {
+  set_time_limit(120s)
+  tab = open_game()
+  tab.click("Take the photograph")
+  tab.click("Skip to the print")
+  hold(tab, "right", 1s)
+  expect screen.cue(tab) == "Winding on…"
+  expect column_of(tab, css(".slit"), 1352).round() == 687.0
+  expect column_of(tab, css(".runner"), 1352).round() == 208.0
+  finish(tab)
+  expect headline(tab) == "Archie is marked absent"
 }

@@ -1,6 +1,6 @@
 import test_tabs { becomes_true, css, wait }
 import ./player { choose_class, finish, hold, open_game }
-import ./screen { cue, headline, register_lines }
+import ./screen { column_of, cue, headline, is_playing, register_lines }
 
 with test_tabs
 
@@ -87,4 +87,50 @@ test "each key for running works wherever Tab can take the focus" {
     "Open Infants, print no. 1",
     "Dismiss",
   ]
+}
+
+test "an arrow moves nobody while Ctrl, Alt or Meta is held" {
+  set_time_limit(120s)
+  tab = open_game()
+  tab.click("Take the photograph")
+  tab.key_down(each("ctrl", "alt", "meta"))
+  tab.key_down("right")
+  wait(1s)
+  expect tab.count(css(".run.held")) == 0 and column_of(tab, css(".runner"), 1352).round() == 208.0
+}
+
+test "Escape pauses, and a second Escape carries on, but one that's held does neither again" {
+  tab = open_game()
+  tab.click("Take the photograph")
+  for words in ["Paused. Nobody move.", "You're Alfie. Keep still until the light has passed."] {
+    tab.key_down("escape")
+    expect cue(tab) == words
+    tab.key_repeat("escape")
+    expect cue(tab) == words
+    tab.key_up("escape")
+  }
+}
+
+test "Space presses Show me how if that has the focus, and starts no photograph" {
+  tab = open_game()
+  tab.press_in("Show me how", "space")
+  wait(1s)
+  expect tab.texts(css(".replay h2")) == ["Example Infants"] and is_playing(tab)
+  tab.press("escape")
+  expect tab.count(css(".replay")) == 0
+  expect cue(tab) == "Archie has gone fishing, so Alfie will have to be both of them."
+}
+
+test "Space that's held right through to the print presses none of its buttons" {
+  set_time_limit(120s)
+  tab = open_game()
+  tab.click("Take the photograph")
+  tab.click("Skip to the print")
+  tab.key_down("space")
+  finish(tab)
+  tab.key_repeat("space")
+  tab.key_up("space")
+  expect tab.is_focused("Take it again")
+  tab.press("space")
+  expect cue(tab) == "You're Alfie. Keep still until the light has passed."
 }

@@ -109,3 +109,32 @@ test "on a phone, the stage, the slider and the buttons are in view together, an
   tab.tap("Close")
   expect tab.count(css(".replay")) == 0
 }
+
+test "a frame that takes half a second only moves an example on by a tenth" {
+  set_time_limit(120s)
+  tab = open_game()
+  tab.set_frame_rate(2)
+  tab.click("Show me how")
+  wait(20 * 500ms)
+  expect replay_time(tab) == "2.0 s"
+}
+
+test "an example opens at full speed, even if it was closed at half" {
+  set_time_limit(120s)
+  tab = open_game()
+  for button in ["Show me how", "Half speed", "Close", "Show me how"] { tab.click(button) }
+  expect tab.attribute("Half speed", "aria-pressed") == "false"
+  wait(2s)
+  expect replay_time(tab) == "2.0 s"
+}
+
+test "a copy of the last class's example has no next class to offer" {
+  set_time_limit(120s)
+  holds = example(:whole_school)
+  tab = begin(:whole_school)
+  play(tab, holds, until: holds[holds.size - 1].to + 20)
+  finish(tab)
+  expect headline(tab) == "All three present!" and earned(tab).size == 2
+  expect tab.texts(css(".summary button")) == ["Take it again", "Watch it back", "Save"]
+  expect tab.is_focused("Take it again")
+}

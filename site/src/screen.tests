@@ -9,6 +9,13 @@ pub fn cue(tab: BrowserTab) -> Text { tab.texts(css(".cue")).join("") }
 pub fn suspicion(tab: BrowserTab) -> Text? { tab.attribute(css(".deck progress"), "value") }
 pub fn album_heading(tab: BrowserTab) -> List<Text> { tab.texts(css(".album > h2")) }
 
+// The column at which something is on a strip of this width, from a style like "left: 5%;".
+pub fn column_of(tab: BrowserTab, target: Str, width: Int) -> F64 {
+  style = tab.attribute(target, "style") else panic("it has a place")
+  percent = style.replace("left: ", "").replace("%;", "").to_float() else panic("it's a percentage")
+  percent * F64(width) / 100.0
+}
+
 // These read a print.
 pub fn headline(tab: BrowserTab) -> Text { tab.texts(css(".print-view h2")).join("") }
 pub fn register_lines(tab: BrowserTab) -> List<Text> { tab.texts(css(".register h3")) }

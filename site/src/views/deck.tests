@@ -1,17 +1,12 @@
 import test_tabs { BrowserTab, css, wait }
 import ../player { begin, finish, open_game }
-import ../screen { cue, earned }
+import ../screen { column_of, cue, earned }
 
 with test_tabs
 
-// The column at which something is on the strip of the whole school, from a style like "left: 5%;".
-fn column_of(tab: BrowserTab, target: Str) -> F64 {
-  style = tab.attribute(target, "style") else panic("it has a place")
-  (style.replace("left: ", "").replace("%;", "").to_float() else panic("it's a percentage")) * 24.96
-}
-
 fn has_reached(tab: BrowserTab, name: Str) -> Bool {
-  (column_of(tab, css(".runner")) - column_of(tab, css("figcaption span", text: name))).abs() < 52.0
+  place = column_of(tab, css("figcaption span", text: name), 2496)
+  (column_of(tab, css(".runner"), 2496) - place).abs() < 52.0
 }
 
 test "a player who acts on the cue's words a quarter of a second later gets a full register" {

@@ -218,6 +218,65 @@ test "a print that was marked when any crease broke a face keeps its register, i
   expect replay_names(tab) == ["{tag} Alfie", "✓ Archie"]
 }
 
+// The rules of the time made these two from the same holds. The first is from when any crease broke
+// a face, and the second from when a catch also took 0.35 seconds.
+const older_print = `{"id":"older","number":8,"class":"form_one","outcome":{"lines":[{"name":"Asha","column":156,"mark":{"verdict":"too_narrow","width":25}},{"name":"Anika","column":1560,"mark":{"verdict":"present","width":40}}],"conduct":"glimpsed","extra_faces":0},"holds":[{"side":"left","from":480,"to":532},{"side":"right","from":1000,"to":1630},{"side":"right","from":1920,"to":2220}],"patience":120}`
+const oldest_print = `{"id":"oldest","number":7,"class":"form_one","outcome":{"lines":[{"name":"Asha","column":156,"mark":{"verdict":"too_narrow","width":25}},{"name":"Anika","column":1560,"mark":{"verdict":"absent","width":0}}],"conduct":"caught","extra_faces":0},"holds":[{"side":"left","from":480,"to":532},{"side":"right","from":1000,"to":1630},{"side":"right","from":1920,"to":2220}]}`
+
+test "prints of the same holds from three ages share an album, and each replays by its own rules" {
+  set_time_limit(240s)
+  tab = begin(:form_one)
+  play(tab, [], until: 470)
+  tab.set_frame_rate(100)
+  play(tab, [Hold { side: :left, from: 480, to: 532 }], from: 470, until: 540, frame: 2)
+  tab.set_frame_rate(20)
+  holds = [Hold { side: :right, from: 1000, to: 1630 }, Hold { side: :right, from: 1920, to: 2220 }]
+  play(tab, holds, from: 540, until: 2230)
+  finish(tab)
+  tab.store_file("prints/older", older_print.bytes)
+  tab.store_file("prints/oldest", oldest_print.bytes)
+  expect becomes_true(10s, () => album_heading(tab) == ["The album 3 prints"])
+  tab.reload()
+
+  prints: List<(Int, Text, Text, Int, Text, List<Text>)> = [
+    (
+      1,
+      "Both twins present!",
+      "110%",
+      1,
+      "80",
+      ["2.5 s Asha: present", "7.9 s Seen for 0.5 s", "13.8 s Anika: present"],
+    ),
+    (
+      8,
+      "Asha is marked absent",
+      "62%",
+      0,
+      "80",
+      ["2.5 s Asha: absent", "7.9 s Seen for 0.5 s", "13.8 s Anika: present"],
+    ),
+    (
+      7,
+      "Caught behind the benches",
+      "62%",
+      0,
+      "100",
+      ["2.5 s Asha: absent", "7.9 s Seen for 0.4 s", "8.2 s Caught", "13.8 s Anika: absent"],
+    ),
+  ]
+  for (number, words, width, stars, meter, listed) in prints {
+    tab.click("Open Form I, print no. {number}")
+    expect headline(tab) == words and earned(tab).size == stars
+    expect widths(tab)[0] == "{width} of true width"
+    tab.click("Watch it back")
+    expect replay_moments(tab) == listed
+    tab.type("Time", "15.6")
+    expect replay_suspicion(tab) == meter
+    tab.press("escape")
+    tab.click("Close")
+  }
+}
+
 test "a print can't be watched until the attempt that's under way has made its own" {
   set_time_limit(120s)
   tab = begin(:infants)

@@ -170,3 +170,11 @@ test "a spare gap is never tagged if it's empty, or if the face there is too wid
   finish(tab)
   expect earned(tab).size == stars
 }
+
+test "a click on the picture with the right button starts nothing" {
+  tab = open_game()
+  tab.right_click(picture)
+  expect tab.is_visible("Take the photograph")
+  tab.click(picture)
+  expect cue(tab) == "You're Alfie. Keep still until the light has passed."
+}

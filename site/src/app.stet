@@ -65,6 +65,15 @@ claim before speaker.play(noise) {
   }
 }
 
+// Nothing goes on without the player. A key that's let go in another window is never reported.
+task pause_when_away {
+  loop {
+    await Window.wait_for(["blur", "visibilitychange"])
+    game.pause()
+    projector.pause()
+  }
+}
+
 view Page() {
   <div
     class="page"

@@ -6,6 +6,7 @@ import ./album
 import ./art/cast { Cast }
 import ./controls
 import ./darkroom
+import ./frame_clock { FrameClock }
 import ./rules/attempt { Attempt }
 import ./rules/classes { Class }
 import ./rules/coach { Cue }
@@ -14,16 +15,12 @@ import ./rules/outcome { Outcome }
 import ./rules/print { Print }
 import ./rules/progress { Progress }
 import ./rules/recording { Recorder }
-import ./rules/units { ticks_per_second }
 import ./speaker
 
 pub type Phase = ready | playing | paused | hurrying | developing | finished(Print, File?)
 
 // Once the player has nothing more to do, the camera finishes the print this many times as fast.
 const hurry = 7.0
-
-// A frame that takes longer than this, in milliseconds, slows the game instead of skipping it.
-pub const longest_frame = 100.0
 
 pub live progress = storage.slot("progress", Progress {})
 
@@ -101,16 +98,11 @@ pub fn skip_to_print() {
 task run_camera {
   run while @phase == :playing or @phase == :hurrying
 
-  var last_frame = await Window.next_frame()
-  var ticks_due = 0.0
+  var clock = FrameClock(await Window.next_frame())
   while not @attempt.is_over() {
     now = await Window.next_frame()
-    seconds = min(now - last_frame, longest_frame) / 1000.0
-    last_frame = now
-    ticks_due += seconds * F64(ticks_per_second) * (if @phase == :hurrying { hurry } else { 1.0 })
-    while ticks_due >= 1.0 and not @attempt.is_over() {
-      tick()
-      ticks_due -= 1.0
+    for _ in 0..clock.ticks_until(now, if @phase == :hurrying { hurry } else { 1.0 }) {
+      if not @attempt.is_over() { tick() }
     }
 
     @cue = coach.cue(@attempt, shown: @cue)
@@ -163,14 +155,6 @@ fn tick() {
   }
 
   if @attempt.now.is_caught { @phase = :hurrying }
-}
-
-// A key that's let go in another window is never reported, so the game waits for the player.
-task pause_when_away {
-  loop {
-    await Window.wait_for(["blur", "visibilitychange"])
-    pause()
-  }
 }
 
 task ask_before_losing_print {

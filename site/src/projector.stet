@@ -1,6 +1,7 @@
 // The replay or the example that's being watched, and the clock that moves it on.
 import ./art/cast { Cast }
-import ./game { longest_frame }
+import ./frame_clock { FrameClock }
+import ./game
 import ./rules/classes { Class }
 import ./rules/examples { example }
 import ./rules/noises { noises }
@@ -8,7 +9,7 @@ import ./rules/print { Print }
 import ./rules/recording { Hold }
 import ./rules/replay { Replay }
 import ./rules/sitting { Sitting }
-import ./rules/units { ticks_per_second, ticks_per_tenth }
+import ./rules/units { ticks_per_tenth }
 import ./speaker
 
 pub table Kind | title: Str {
@@ -73,6 +74,8 @@ pub fn close() {
   @is_playing = false
 }
 
+pub fn pause() { @is_playing = false }
+
 pub fn play_or_pause() {
   if not @is_playing and @replay.attempt.is_over() { @replay.wind_to(0) }
   @is_playing = not @is_playing
@@ -96,16 +99,11 @@ pub fn scrub_to(tick: Int) {
 task run_replay {
   run while @is_playing
 
-  var last_frame = await Window.next_frame()
-  var ticks_due = 0.0
+  var clock = FrameClock(await Window.next_frame())
   while not @replay.attempt.is_over() {
     now = await Window.next_frame()
-    seconds = min(now - last_frame, longest_frame) / 1000.0
-    last_frame = now
-    ticks_due += seconds * F64(ticks_per_second) * (if @is_half_speed { 0.5 } else { 1.0 })
-    while ticks_due >= 1.0 and not @replay.attempt.is_over() {
-      tick()
-      ticks_due -= 1.0
+    for _ in 0..clock.ticks_until(now, if @is_half_speed { 0.5 } else { 1.0 }) {
+      if not @replay.attempt.is_over() { tick() }
     }
   }
 
@@ -119,11 +117,4 @@ fn tick() {
   before = @replay.attempt.now
   exposed = @replay.step()
   for noise in noises(before, @replay.attempt, exposed) { speaker.play(noise) }
-}
-
-task pause_when_away {
-  loop {
-    await Window.wait_for(["blur", "visibilitychange"])
-    @is_playing = false
-  }
 }

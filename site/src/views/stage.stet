@@ -43,7 +43,7 @@ pub view ReplayStage() {
     <canvas
       role="img"
       aria-label="{projector.cast.class.title}, as the photograph is taken"
-      on.mount={await keep_drawing_replay(element)}
+      on.mount={await keep_drawing(element, is_replay: true)}
     ></canvas>
   </div>
 }
@@ -57,30 +57,18 @@ fn press(pointer: Int) {
   }
 }
 
-fn keep_drawing(canvas: HTMLCanvasElement) {
-  pen = pen_for(canvas) else return
-  var viewport = Viewport {}
-  loop {
-    now = await Window.next_frame()
-    span = viewport.next_frame(canvas, pen, now, game.attempt, @wipes) else continue
-    draw_stage(pen, game.cast, game.attempt, span)
-  }
-}
-
-fn keep_drawing_replay(canvas: HTMLCanvasElement) {
-  pen = pen_for(canvas) else return
-  var viewport = Viewport {}
-  loop {
-    now = await Window.next_frame()
-    span = viewport.next_frame(canvas, pen, now, projector.replay.attempt, @wipes) else continue
-    draw_stage(pen, projector.cast, projector.replay.attempt, span)
-    draw_watchers(pen, projector.replay.attempt, span)
-  }
-}
-
-fn pen_for(canvas: HTMLCanvasElement) -> Pen? {
+// Draws the game's attempt, or else the replay's, where the teachers who see are pointed out too.
+fn keep_drawing(canvas: HTMLCanvasElement, is_replay: Bool = false) {
   canvas.on_contextrestored(_ => @wipes += 1)
-  canvas.get_context("2d", alpha: false)
+  pen = canvas.get_context("2d", alpha: false) else return
+  var viewport = Viewport {}
+  loop {
+    now = await Window.next_frame()
+    attempt = if is_replay { projector.replay.attempt } else { game.attempt }
+    span = viewport.next_frame(canvas, pen, now, attempt, @wipes) else continue
+    draw_stage(pen, if is_replay { projector.cast } else { game.cast }, attempt, span)
+    if is_replay { draw_watchers(pen, attempt, span) }
+  }
 }
 
 // Follows the runner. If there's anything new to draw, it sets the pen and gives the columns in

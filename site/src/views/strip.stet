@@ -12,16 +12,7 @@ import ../rules/register
 import ../rules/units { grains_per_column }
 
 pub view Strip() {
-  <Filmstrip attempt={game.attempt}>
-    <canvas
-      id="print"
-      width={game.cast.sitting.row.width * pixels_per_column}
-      height={scene_height.to_int_clamped() * pixels_per_column}
-      role="img"
-      aria-label="The print so far"
-      on.mount={load_paper(element)}
-    ></canvas>
-  </Filmstrip>
+  <Filmstrip attempt={game.attempt} id="print" on.mount={load_paper(element)}/>
 }
 
 // The stage may only have room for one place, so a replay's names have their marks here too.
@@ -43,20 +34,16 @@ pub view ReplayStrip() {
     }
   }
 
-  <Filmstrip attempt={projector.replay.attempt} has_marks={true}>
-    <canvas
-      id="reprint"
-      width={projector.cast.sitting.row.width * pixels_per_column}
-      height={scene_height.to_int_clamped() * pixels_per_column}
-      role="img"
-      aria-label="The print so far"
-      on.mount={await keep_printing(element)}
-    ></canvas>
-  </Filmstrip>
+  <Filmstrip
+    attempt={projector.replay.attempt}
+    has_marks={true}
+    id="reprint"
+    on.mount={await keep_printing(element)}
+  />
 }
 
-// `children` is the canvas.
-view Filmstrip(attempt: Attempt, children: view(), has_marks: Bool = false) {
+// The caller prints on the canvas, which it's given in `on.mount`.
+view Filmstrip(attempt: Attempt, has_marks: Bool = false, ...canvas) {
   live sitting = attempt.sitting
   live width = @sitting.row.width
   live passes = @sitting.camera.legs.filter(leg => leg.is_open)
@@ -83,7 +70,13 @@ view Filmstrip(attempt: Attempt, children: view(), has_marks: Bool = false) {
           }
         </div>
       }
-      children()
+      <canvas
+        width={@width * pixels_per_column}
+        height={scene_height.to_int_clamped() * pixels_per_column}
+        role="img"
+        aria-label="The print so far"
+        ...
+      ></canvas>
       <div class="slit" class.capped={not @aim.is_open} style.left="{percent(@aim.column)}%"></div>
       <div class="runner" style.left="{percent(attempt.now.runner.x / grains_per_column)}%"></div>
     </div>

@@ -1,4 +1,5 @@
 // The attempt that's being played, and the clock that moves it on.
+import format { Flat }
 import page
 import router
 import storage
@@ -126,13 +127,12 @@ action develop() {
 fn record_print() -> Print {
   claim result.class == old @class and result.outcome == Outcome.of(old @attempt)
   claim result.holds == some(old @recorder.holds)
-  claim result.patience == old @attempt.sitting.patience
-  claim result.marking == old @attempt.film.marking
+  claim result.edition.value == old @attempt.sitting.edition
 
   (taken, outcome, holds) = (@class, Outcome.of(@attempt), @recorder.holds)
-  (patience, marking) = (@attempt.sitting.patience, @attempt.sitting.marking)
+  edition = Flat(@attempt.sitting.edition)
   number = @progress.change(it => it.record(taken, outcome.stars()))
-  Print { id: page.uuid(), number, class: taken, outcome, holds, patience, marking }
+  Print { id: page.uuid(), number, class: taken, outcome, holds, edition }
 }
 
 fn tick() {

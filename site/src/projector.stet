@@ -37,15 +37,14 @@ pub fn watch_back(print: Print) {
   claim if print.holds is some(holds) and not old game.is_under_way {
     @reel?.class == print.class
       and @replay.holds == holds
-      and @replay.attempt.sitting.patience == print.patience
-      and @replay.attempt.film.marking == print.marking
+      and @replay.attempt.sitting.edition == print.edition.value
   }
 
   open(Reel {
     kind: :replay,
     title: print.title(),
     class: print.class,
-    sitting: Sitting { ..print.class.sitting(), patience: print.patience, marking: print.marking },
+    sitting: print.sitting(),
     holds: print.holds else return,
   })
 }

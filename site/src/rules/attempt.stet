@@ -1,5 +1,6 @@
 // One attempt at a photograph, which moves on a tick at a time.
 import ./camera { Aim, Camera }
+import ./edition { todays_edition }
 import ./film { Film, Instant }
 import ./lookout { Lookout, Teacher, is_in_view }
 import ./row { Gap, Row }
@@ -25,7 +26,7 @@ pub type Attempt {
     aim = @sitting.camera.aim(tick)
     if aim.is_open and 0 <= aim.column < @sitting.row.width { @film.at(aim.column) is not none }
   }
-  claim @film.columns.size == @sitting.row.width and @film.marking == @sitting.marking
+  claim @film.columns.size == @sitting.row.width and @film.marking == @sitting.edition.marking
 
   // No method, even one that's added later, changes a column that has been exposed.
   claim every method {
@@ -45,8 +46,8 @@ pub type Attempt {
     any gap in @sitting.row.gaps { nearly_holds_face(gap, @now.runner) }
   }
 
-  claim @now.is_caught == (@ticks_seen >= @sitting.patience)
-  claim @ticks_seen <= @sitting.patience
+  claim @now.is_caught == (@ticks_seen >= @sitting.edition.patience)
+  claim @ticks_seen <= @sitting.edition.patience
 
   // No glimpse is ever forgotten, so nothing can give "Never seen" to a child who was seen.
   claim every method { @ticks_seen >= old @ticks_seen }
@@ -56,7 +57,7 @@ pub fn Attempt.new(take sitting: Sitting) -> Attempt {
   claim result.now.runner.is_in(sitting.places[0].gap)
 
   now = Instant { tick: 0, runner: Runner.standing_in(sitting.places[0].gap) }
-  Attempt { sitting, now, film: Film(sitting.row.width, marking: sitting.marking) }
+  Attempt { sitting, now, film: Film(sitting.row.width, sitting.edition.marking) }
 }
 
 pub fn Attempt.aim(self) -> Aim { @sitting.camera.aim(@now.tick) }
@@ -71,9 +72,9 @@ pub fn Attempt.watchers(self) -> List<Teacher> { @sitting.lookout.watchers(@now.
 pub fn Attempt.suspicion(self) -> Int {
   claim (result == 0) == (@ticks_seen == 0)
   claim (result == 100) == @now.is_caught
-  claim (result * @sitting.patience - @ticks_seen * 100).abs() < @sitting.patience
+  claim (result * @sitting.edition.patience - @ticks_seen * 100).abs() < @sitting.edition.patience
 
-  if @ticks_seen == 0 { 0 } else { max(1, @ticks_seen * 100 / @sitting.patience) }
+  if @ticks_seen == 0 { 0 } else { max(1, @ticks_seen * 100 / @sitting.edition.patience) }
 }
 
 // Moves on by one tick, and returns the column that was exposed, if any.
@@ -110,7 +111,7 @@ pub fn Attempt.step(edit self, held: Side?) -> Int? {
   tick = @now.tick + 1
   runner = @moved_runner(held)
   if not @now.is_caught and @sitting.lookout.is_watching(runner, tick) { @ticks_seen += 1 }
-  @now = Instant { tick, runner, is_caught: @ticks_seen >= @sitting.patience }
+  @now = Instant { tick, runner, is_caught: @ticks_seen >= @sitting.edition.patience }
   aim = @sitting.camera.aim(tick)
   if aim.is_open and @film.expose(aim.column, @now) { aim.column } else { none }
 }
@@ -129,5 +130,6 @@ pub spec fn example_attempt() -> Attempt {
     places: [Place { name: "Ann", gap: gaps[0] }, Place { name: "Bea", gap: gaps[1] }],
     lookout: Lookout {},
     camera: Camera {},
+    edition: todays_edition,
   })
 }

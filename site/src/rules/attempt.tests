@@ -13,6 +13,7 @@ fn twins(lookout: Lookout = Lookout {}) -> Attempt {
     places: [Place { name: "Ann", gap: gaps[0] }, Place { name: "Bea", gap: gaps[2] }],
     lookout,
     camera: Camera {}.sweep(1000, 100),
+    edition: todays_edition,
   })
 }
 
@@ -64,7 +65,7 @@ test "a stop in a spare gap adds a face that's nobody's" {
 test "a runner who is caught goes no further, and the camera carries on" {
   var attempt = twins(lookout: Lookout { teachers: [starer] })
   attempt.dash(250, 480)
-  expect attempt.now.is_caught and attempt.ticks_seen == attempt.sitting.patience
+  expect attempt.now.is_caught and attempt.ticks_seen == attempt.sitting.edition.patience
   expect attempt.verdicts() == [:present, :absent]
   expect 58_500 < attempt.now.runner.x < 60_500
   expect attempt.film.is_exposed(0, 1000)

@@ -1,6 +1,7 @@
 // The classes to be photographed, from the easiest to the hardest.
 import json { Json }
 import ./camera { Camera }
+import ./edition { todays_edition }
 import ./lookout { Lookout, Prefect, Teacher }
 import ./row { Gap, Row, slot_width }
 import ./sitting { Place, Sitting }
@@ -139,7 +140,7 @@ fn arrange(
   }
 
   row = Row { width: edge(picture.size), gaps }
-  Sitting { row, places, lookout: Lookout { teachers, prefects }, camera }
+  Sitting { row, places, lookout: Lookout { teachers, prefects }, camera, edition: todays_edition }
 }
 
 // Every photograph begins with a moment to get ready.

@@ -53,7 +53,9 @@ test "after Form I, a player who ignores the teachers is caught" {
   expect pilot.play(sitting, heedless_holds(sitting)).conduct == :caught
 }
 
-test "a catch takes 0.6 seconds in every class" { expect each(Class.all).sitting().patience == 120 }
+test "a catch takes 0.6 seconds in every class" {
+  expect each(Class.all).sitting().edition.patience == 120
+}
 
 test "in Form I, a run that's seen for 0.595 seconds earns a star, and one a tick sooner is caught" {
   sitting = Class.form_one.sitting()

@@ -1,19 +1,16 @@
 // The long strip of film. Each column holds the one instant at which it was exposed.
-import json { Json }
+import ./edition { Marking }
 import ./runner { Runner }
 
 // With the class, this is all that's needed to draw the scene. Everyone but the runner moves by the
 // clock.
 pub data Instant { tick: Size, runner: Runner, is_caught: Bool = false }
 
-// Which columns of a face the register counts. Only the replay of an older print has `halfway_up`.
-pub type Marking = as_printed | halfway_up
-pub Marking is Json
-
-// Other files can't write `columns`, so `expose` is the only way to change a film.
+// Other files can't write `columns`, so `expose` is the only way to change a film. The register
+// is given nothing but a film, so that carries its edition's `marking`, as `Attempt` claims.
 pub type Film { pub readonly columns: List<Instant?>, pub readonly marking: Marking }
 
-pub fn Film.new(width: Size, marking: Marking = :as_printed) -> Film {
+pub fn Film.new(width: Size, marking: Marking) -> Film {
   claim result.columns.size == width and every column in result.columns { column is none }
   claim result.marking == marking
 

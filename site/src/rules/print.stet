@@ -1,10 +1,11 @@
 // The record of a finished print. Its picture is kept apart, since that's large.
+import format { Flat }
 import json { Json }
 import ./classes { Class }
-import ./film { Marking }
+import ./edition { Edition }
 import ./outcome { Outcome }
 import ./recording { Hold }
-import ./sitting { Patience }
+import ./sitting { Sitting }
 
 // A print from before there were replays has no `holds`. One where nobody moved has an empty list.
 pub data Print {
@@ -14,13 +15,13 @@ pub data Print {
   outcome: Outcome,
   holds: List<Hold>? = none,
 
-  // Every print that doesn't give this was taken when a catch took 0.35 seconds.
-  patience: Patience = 70,
-
-  // Every print that doesn't give this was marked when any crease broke a face.
-  marking: Marking = :halfway_up,
+  // Its fields are saved beside those above, and an older print lacks some or all of them.
+  edition: Flat<Edition> = Flat(Edition {}),
 }
 
 pub Print is Json
 
 pub fn Print.title(self) -> Text { "{@class.title}, print no. {@number}" }
+
+// What a replay of the print is played in.
+pub fn Print.sitting(self) -> Sitting { Sitting { ..@class.sitting(), edition: @edition.value } }

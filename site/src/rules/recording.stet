@@ -2,6 +2,7 @@
 // that's all it takes to see the attempt again.
 import json { Json }
 import ./attempt { Attempt }
+import ./edition { Edition }
 import ./sitting { Sitting }
 import ./units { Side }
 
@@ -72,8 +73,9 @@ pub proof fn patience_only_delays_the_catch(
   holds: [Hold],
   tick: Int,
 ) {
-  require longer.patience >= sitting.patience
-  require identical(longer, Sitting { ..sitting, patience: longer.patience })
+  require longer.edition.patience >= sitting.edition.patience
+  require longer.edition == Edition { ..sitting.edition, patience: longer.edition.patience }
+  require identical(longer, Sitting { ..sitting, edition: longer.edition })
   claim if played(sitting, holds, tick) is some(before)
       and played(longer, holds, tick) is some(after) {
     identical(before.sitting, sitting)

@@ -1,4 +1,5 @@
 import ./classes { Class }
+import ./edition { todays_edition }
 import ./outcome { Outcome }
 
 test "a hold is one entry however long it lasts, and a change of side begins another" {
@@ -19,7 +20,8 @@ test "an attempt that's seen for under 0.35 seconds ends as it did when that was
   set_time_limit(120s)
   inputs = presses.flat_map(((held, ticks)) => List.filled(Int(ticks) * 2, held))
   var today = Attempt(class.sitting())
-  var before = Attempt(Sitting { ..class.sitting(), patience: 70 })
+  stricter = Edition { ..todays_edition, patience: 70 }
+  var before = Attempt(Sitting { ..class.sitting(), edition: stricter })
   while not today.is_over() {
     held = inputs.get(today.now.tick) else none
     expect today.step(held) == before.step(held)

@@ -1,5 +1,6 @@
 import ./classes { Class }
-import ./film { Instant, Marking }
+import ./edition { Marking }
+import ./film { Instant }
 import ./pilot
 import ./recording { Hold }
 import ./runner { Runner }
@@ -8,7 +9,7 @@ const place = Gap { center: 100 }
 
 // Exposes 200 columns, with the runner wherever `pose` says for each.
 fn photograph(pose: fn(Int) -> Runner, marking: Marking = :as_printed) -> Film {
-  var film = Film(200, marking: marking)
+  var film = Film(200, marking)
   for column in 0..200 {
     _ = film.expose(column, Instant { tick: column, runner: pose(column) })
   }
@@ -41,7 +42,7 @@ test "a child who is crouching, or elsewhere, or not yet photographed, is absent
   absent = Mark { verdict: :absent }
   expect mark(photograph(_ => Runner { x: 10_000, lift: 44 }), place) == absent
   expect mark(photograph(_ => Runner { x: 2_500 }), place) == absent
-  expect mark(Film(200), place) == absent
+  expect mark(Film(200, :as_printed), place) == absent
 }
 
 test "a face counts from 45% of the way up, or from halfway by the older marking" {

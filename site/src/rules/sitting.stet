@@ -1,16 +1,10 @@
 // Everything about a photograph that's settled before the player does anything.
 import ./camera { Camera }
-import ./film { Marking }
+import ./edition { Edition }
 import ./lookout { Lookout }
 import ./row { Gap, Row }
-import ./units { ticks_in }
 
 pub data Place { name: Text, gap: Gap }
-
-// Glimpses add up, and the runner is caught once they come to this many ticks.
-pub type Patience = Int where it > 0
-
-const usual_patience = ticks_in(0.6s)
 
 // The places are in the order that the camera reaches them, and the first is the player's own. No
 // two gaps overlap, so one face can't be marked for two pupils, or as an extra face too.
@@ -19,8 +13,7 @@ pub data Sitting {
   places: List<Place>,
   lookout: Lookout,
   camera: Camera,
-  patience: Patience = usual_patience,
-  marking: Marking = :as_printed,
+  edition: Edition,
 } where places.size >= 2 and fits(row, places)
 
 fn fits(row: Row, places: [Place]) -> Bool {

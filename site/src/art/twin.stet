@@ -8,19 +8,24 @@ import ./face { Expression, Look, Mouth, draw_face }
 import ./pen { Pen, at, box, ink, label, line, oval, polygon }
 import ./pupils { back_row_y, draw_standing, flannel, linen }
 
-// A head that's out of sight is drawn no higher than it is at this lift.
-const crouch = 34
+// How far the head sinks for each step of lift that's lost. It sags all the way down, which hardly
+// shows. Between `up_lift` and `hidden_lift` it also drops steeply, which creases a printed face.
+const sag_per_lift = 0.24
+const drop_per_lift = 5.5
 
-// The middle of the runner's face. It hardly sinks while they're up, then dips a little, which
-// creases it on the print, and then drops out of sight at once.
+// At this lift the head is wholly behind the row in front. A face that isn't showing is drawn no
+// higher, so it goes out of sight all at once.
+const hidden_lift = 34
+
+// The middle of the runner's face. runner.stet says how being up differs from showing a face.
 pub fn head_of(runner: Runner) -> (F64, F64) {
   // A face that the register counts is all above the heads of the row in front, which come up to
   // 250, and none of any other is. It's 23 from the middle of a face to the chin or the crown.
   claim if runner.shows_face() { result.1 + 23.0 <= 250.0 } else { result.1 - 23.0 >= 250.0 }
 
-  lift = if runner.shows_face() { runner.lift } else { min(runner.lift, crouch) }
-  sag = F64(full_lift - lift) * 0.24
-  drop = F64(up_lift - lift.clamp(crouch, up_lift)) * 5.5
+  lift = if runner.shows_face() { runner.lift } else { min(runner.lift, hidden_lift) }
+  sag = F64(full_lift - lift) * sag_per_lift
+  drop = F64(up_lift - lift.clamp(hidden_lift, up_lift)) * drop_per_lift
   (F64(runner.x) / F64(grains_per_column), back_row_y + sag + drop)
 }
 
@@ -28,8 +33,12 @@ pub fn draw_twin(pen: Pen, look: Look, now: Instant) {
   runner = now.runner
   pace = F64(runner.speed) / F64(top_speed)
   (x, y) = head_of(runner)
+
+  // Being up isn't enough. The body hangs from the head, and just after a duck a runner can be up
+  // while their head is still drawn too low for a standing body to fit under it.
+  is_standing = runner.is_up() and runner.shows_face()
   at(pen, x, y, () => {
-    if runner.is_up() and runner.shows_face() {
+    if is_standing {
       draw_standing(pen, scarlet, look.skin, 140.0)
     } else {
       draw_scurrying(pen, look, pace, x / 13.0)

@@ -4,7 +4,7 @@ import ./edition { todays_edition }
 import ./film { Film, Instant }
 import ./lookout { Lookout, Teacher, is_in_view }
 import ./row { Gap, Row }
-import ./runner { Runner, face_lift, holds_face, nearly_holds_face }
+import ./runner { Runner, face_lift, is_face_inside, is_face_within_overhang }
 import ./sitting { Place, Sitting }
 import ./units { Side, grains_per_column }
 
@@ -38,12 +38,13 @@ pub type Attempt {
   // Wherever the player steers, the runner stays in the row, and is only ever up inside a gap.
   claim 0 <= @now.runner.x <= @sitting.row.width * grains_per_column
   claim if @now.runner.is_up() {
-    not @now.is_caught and any gap in @sitting.row.gaps { holds_face(gap, @now.runner) }
+    not @now.is_caught and any gap in @sitting.row.gaps { is_face_inside(gap, @now.runner) }
   }
 
-  // No part of a face shows in a column where the register doesn't look for one.
+  // No part of a face shows in a column where the register doesn't look for one. This goes by the
+  // lift alone, so it covers `shows_face` and more.
   claim if @now.runner.lift >= face_lift {
-    any gap in @sitting.row.gaps { nearly_holds_face(gap, @now.runner) }
+    any gap in @sitting.row.gaps { is_face_within_overhang(gap, @now.runner) }
   }
 
   claim @now.is_caught == (@ticks_seen >= @sitting.edition.patience)

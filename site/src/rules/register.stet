@@ -22,25 +22,28 @@ pub Mark is Json
 
 pub fn mark(film: Film, place: Gap) -> Mark {
   claim (result.verdict == :present) == has_believable_face(film, place)
-  claim if result.verdict == :present { 32 <= result.width <= 50 }
 
   // "No face in this place" is true, and any other verdict describes a face that's really there.
   claim if result.verdict == :absent {
-    result.width == 0 and every from in start_of(place)..end_of(place) {
-      every to in from + 1..=end_of(place) { not is_unbroken(film, from, to) }
+    result.width == 0 and every from in search_start(place)..search_end(place) {
+      every to in from + 1..=search_end(place) { not is_unbroken(film, from, to) }
     }
   } else {
-    any from in start_of(place)..=end_of(place) - result.width { describes(result, film, from) }
+    any from in search_start(place)..=search_end(place) - result.width {
+      describes(result, film, from)
+    }
   }
 
   // If no face will do, the widest is the one that's remarked on.
   var widest = Mark { verdict: :absent }
-  for from in start_of(place)..end_of(place) {
+  for from in search_start(place)..search_end(place) {
     // No believable face has been passed over.
-    invariant every earlier in start_of(place)..from { not begins_good_face(film, place, earlier) }
+    invariant every earlier in search_start(place)..from {
+      not begins_good_face(film, place, earlier)
+    }
 
     to = end_of_face(film, from) else continue
-    if to > end_of(place) { continue }
+    if to > search_end(place) { continue }
     found = Mark { verdict: judge(film, from, to), width: to - from }
     prove (found.verdict == :present) == (32 <= to - from <= 50 and is_whole_face(film, from, to))
     if found.verdict == :present { return found }
@@ -56,16 +59,16 @@ pub data Ruling { is_present: Bool, from: Int, to: Int }
 // A pupil is present once the slit has been past both edges of a believable face, and absent once
 // it has been over the whole place without one. Until then it's too soon to say.
 pub fn ruling(film: Film, place: Gap) -> Ruling? {
-  claim if film.is_exposed(start_of(place) - 1, end_of(place) + 1) { result is not none }
+  claim if film.is_exposed(search_start(place) - 1, search_end(place) + 1) { result is not none }
   claim if result is some(given) { settles(given, film, place) }
 
-  is_finished = film.is_exposed(start_of(place) - 1, end_of(place) + 1)
-  for from in start_of(place)..end_of(place) {
+  is_finished = film.is_exposed(search_start(place) - 1, search_end(place) + 1)
+  for from in search_start(place)..search_end(place) {
     invariant not is_finished
-      or every earlier in start_of(place)..from { not begins_good_face(film, place, earlier) }
+      or every earlier in search_start(place)..from { not begins_good_face(film, place, earlier) }
 
     to = end_of_face(film, from) else continue
-    if to <= end_of(place)
+    if to <= search_end(place)
         and film.is_exposed(from - 1, to + 1)
         and judge(film, from, to) == :present {
       return Ruling { is_present: true, from: from - 1, to: to + 1 }
@@ -73,7 +76,7 @@ pub fn ruling(film: Film, place: Gap) -> Ruling? {
   }
 
   if not is_finished { return none }
-  Ruling { is_present: false, from: start_of(place) - 1, to: end_of(place) + 1 }
+  Ruling { is_present: false, from: search_start(place) - 1, to: search_end(place) + 1 }
 }
 
 // Whatever goes into the blank columns afterward, the register will agree with a ruling.
@@ -88,14 +91,15 @@ pub proof fn rulings_stand(film: Film, later: Film, place: Gap) {
   }
 }
 
-// The first column in which a place's face is looked for, and the first after it in which it isn't.
-fn start_of(place: Gap) -> Int {
+// A face can overhang its gap, so the search is wider than the gap. These are the first column
+// that's searched, and the first after it that isn't.
+fn search_start(place: Gap) -> Int {
   claim result == place.center - 54
 
   place.from() - overhang
 }
 
-fn end_of(place: Gap) -> Int {
+fn search_end(place: Gap) -> Int {
   claim result == place.center + 54
 
   place.to() + overhang
@@ -149,11 +153,11 @@ fn part_of_face(film: Film, column: Int) -> Int? {
 // The rest of this file states the rule a second time, with its own numbers, for the claims above.
 
 pub spec fn has_believable_face(film: Film, place: Gap) -> Bool {
-  any from in start_of(place)..end_of(place) { begins_good_face(film, place, from) }
+  any from in search_start(place)..search_end(place) { begins_good_face(film, place, from) }
 }
 
 spec fn begins_good_face(film: Film, place: Gap, from: Int) -> Bool {
-  any to in from + 32..=from + 50 { to <= end_of(place) and is_whole_face(film, from, to) }
+  any to in from + 32..=from + 50 { to <= search_end(place) and is_whole_face(film, from, to) }
 }
 
 // The ruling's columns are all exposed, and are either a believable face with the column on each
@@ -162,12 +166,14 @@ spec fn settles(ruling: Ruling, film: Film, place: Gap) -> Bool {
   (from, to) = (ruling.from + 1, ruling.to - 1)
   (every column in ruling.from..ruling.to { film.at(column) is not none })
     and if ruling.is_present {
-      start_of(place) <= from
-        and to <= end_of(place)
+      search_start(place) <= from
+        and to <= search_end(place)
         and 32 <= to - from <= 50
         and is_whole_face(film, from, to)
     } else {
-      from == start_of(place) and to == end_of(place) and not has_believable_face(film, place)
+      from == search_start(place)
+        and to == search_end(place)
+        and not has_believable_face(film, place)
     }
 }
 

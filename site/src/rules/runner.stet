@@ -1,5 +1,15 @@
 // The child who is covering for the others. Holding runs behind the benches, and letting go pops up
 // in the nearest gap.
+//
+// Two questions are asked of the runner, and the answers can differ. The teachers ask `is_up`, and
+// can't see anyone who is. The camera asks `shows_face`, and the register counts those columns.
+//
+//   lift                   is_up   shows_face   where the face is
+//   from `up_lift`, 50     yes     yes (*)      inside a gap: `is_face_inside`
+//   from `face_lift`, 45   no      yes (*)      nearly inside one: `is_face_within_overhang`
+//   below that             no      no           anywhere along the lane
+//
+// (*) But not for `shortest_duck` ticks after going below `face_lift`, however soon they're back.
 import ./row { Gap, Row }
 import ./units { Side, grains_per_column }
 
@@ -14,7 +24,7 @@ const acceleration = 6
 pub const full_lift = 100
 pub type Lift = Int where 0 <= it <= full_lift
 
-// From this lift up, the child is on the bench and out of the lane.
+// From this lift up, the child is out of the lane, and is one more pupil to a teacher.
 pub const up_lift = 50
 
 // Below this lift the head drops behind the row in front. It stays there for at least
@@ -33,9 +43,7 @@ pub data Runner { x: Int, speed: Int = 0, lift: Lift = full_lift, duck_left: Siz
 
 pub fn Runner.standing_in(gap: Gap) -> Runner { Runner { x: gap.center * grains_per_column } }
 
-// A runner who is up is one more pupil to a teacher.
 pub fn Runner.is_up(self) -> Bool { @lift >= up_lift }
-
 pub fn Runner.shows_face(self) -> Bool { @lift >= face_lift and @duck_left == 0 }
 
 pub fn Runner.is_in(self, gap: Gap) -> Bool { @is_up() and gap.distance(@x) < elbow_room }
@@ -52,11 +60,11 @@ pub fn Runner.after_running(self, row: Row, side: Side) -> Runner {
   }
 
   claim if result.is_up() {
-    any gap in row.gaps { holds_face(gap, result) }
+    any gap in row.gaps { is_face_inside(gap, result) }
   }
 
   claim if result.lift >= face_lift {
-    any gap in row.gaps { nearly_holds_face(gap, result) }
+    any gap in row.gaps { is_face_within_overhang(gap, result) }
   }
 
   limit = if @is_up() { shuffle_speed } else { top_speed }
@@ -72,8 +80,8 @@ pub fn Runner.after_letting_go(self, row: Row) -> Runner {
   claim (result.x - @x).abs() <= top_speed
   claim nearest.distance(result.x) <= max(nearest.distance(@x) - settling_speed, 0)
   claim if nearest.distance(@x) == 0 { result.lift > @lift or result.lift == full_lift }
-  claim if result.is_up() { holds_face(nearest, result) }
-  claim if result.lift >= face_lift { nearly_holds_face(nearest, result) }
+  claim if result.is_up() { is_face_inside(nearest, result) }
+  claim if result.lift >= face_lift { is_face_within_overhang(nearest, result) }
 
   gap = row.nearest_gap(@x)
   distance = gap.distance(@x)
@@ -94,14 +102,14 @@ fn Runner.moved_to(self, x: Int, lift: Lift) -> Runner {
 fn headroom(distance: Int) -> Lift { ((elbow_room - distance) / 32).clamp(0, full_lift) }
 
 // The face is inside the gap from cheek to cheek, so no neighbor hides any of it.
-pub spec fn holds_face(gap: Gap, runner: Runner) -> Bool {
+pub spec fn is_face_inside(gap: Gap, runner: Runner) -> Bool {
   half = units.face_width * grains_per_column / 2
   gap.from() * grains_per_column <= runner.x - half
     and runner.x + half <= gap.to() * grains_per_column
 }
 
 // The face doesn't reach the middle of any column that's further outside the gap than `overhang`.
-pub spec fn nearly_holds_face(gap: Gap, runner: Runner) -> Bool {
+pub spec fn is_face_within_overhang(gap: Gap, runner: Runner) -> Bool {
   reach = units.face_width * grains_per_column / 2 - grains_per_column / 2
   (gap.from() - overhang) * grains_per_column < runner.x - reach
     and runner.x + reach <= (gap.to() + overhang) * grains_per_column

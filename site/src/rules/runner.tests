@@ -31,6 +31,18 @@ test "holding shuffles along the bench for a quarter of a second, and then sprin
   expect run(start, :right, 100).speed == top_speed
 }
 
+fn answers(runner: Runner) -> (Bool, Bool) { (runner.is_up(), runner.shows_face()) }
+
+test "a runner can show a face without being up, and be up without showing one" {
+  start = Runner.standing_in(first)
+  expect [50, 51, 55, 56].map(ticks => answers(run(start, :right, ticks)))
+    == [(true, true), (false, true), (false, true), (false, false)]
+
+  ducked = run(start, :right, 56)
+  expect [1, 2, 9, 10].map(ticks => answers(let_go(ducked, ticks)))
+    == [(false, false), (true, false), (true, false), (true, true)]
+}
+
 test "holding runs past a gap without popping up" {
   var runner = run(Runner.standing_in(first), :right, 100)
   while runner.x < 60_000 {

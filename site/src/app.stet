@@ -7,6 +7,7 @@ import ./darkroom
 import ./game
 import ./rules/attempt { Attempt }
 import ./keyboard
+import ./pointer
 import ./projector
 import ./reprint { Reprint }
 import ./rules/noises { noises }
@@ -81,6 +82,8 @@ view Page() {
     on.mount={keyboard.listen_for_running()}
     on.keydown={keyboard.key_down(event)}
     on.keyup={keyboard.key_up(event)}
+    on.pointerup={pointer.up(event)}
+    on.pointercancel={pointer.up(event)}
   >
     <header class="masthead">
       <h1>"Both Twins Present"</h1>

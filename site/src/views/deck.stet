@@ -2,6 +2,7 @@
 import icons { Icon }
 import ../controls
 import ../game
+import ../pointer
 import ../projector
 import ../rules/briefings { advice, predicament }
 import ../rules/coach { Cue }
@@ -70,10 +71,8 @@ view RunButton(side: Side) {
     class.held={controls.held == side}
     aria-label="Hold to run {side.name}"
     tabindex="-1"
-    on.pointerdown={if event.button == 0 { controls.press(:pointer(event.id), side) }}
-    on.pointermove={}
-    on.pointerup={controls.let_go(:pointer(event.id))}
-    on.pointercancel={controls.let_go(:pointer(event.id))}
+    on.pointerdown={pointer.down(event, :run_button(side))}
+    on.pointermove={pointer.follow()}
     on.contextmenu.prevent={}
   >
     <Icon name={if side == :left { icons.arrow_left } else { icons.arrow_right }}/>

@@ -5,8 +5,8 @@ import ../art/guides { draw_watchers }
 import ../art/pen { Pen, Span }
 import ../art/scene { draw_stage }
 import ../art/twin { head_of }
-import ../controls
 import ../game
+import ../pointer
 import ../projector
 import ../rules/attempt { Attempt }
 import ../rules/coach
@@ -27,12 +27,10 @@ pub view Stage() {
       role="img"
       aria-label="{game.class.title}, lined up for the photograph"
       on.mount={await keep_drawing(element)}
-      on.pointerdown={if event.button == 0 { press(event.id) }}
+      on.pointerdown={pointer.down(event, :picture)}
+      on.pointermove={pointer.follow()}
       // A press can move the page, and a touch would go on to click whatever came under the finger.
       on.touchstart.prevent={}
-      on.pointermove={}
-      on.pointerup={controls.let_go(:pointer(event.id))}
-      on.pointercancel={controls.let_go(:pointer(event.id))}
       on.contextmenu={if game.phase == :playing { event.prevent_default() }}
     ></canvas>
   </div>
@@ -46,15 +44,6 @@ pub view ReplayStage() {
       on.mount={await keep_drawing(element, is_replay: true)}
     ></canvas>
   </div>
-}
-
-fn press(pointer: Int) {
-  match game.phase {
-    :ready => game.start()
-    :paused => game.resume()
-    :playing => controls.press(:pointer(pointer), coach.way_to_run(game.attempt))
-    :hurrying | :developing | :finished(_, _) => {}
-  }
 }
 
 // Draws the game's attempt, or else the replay's, where the teachers who see are pointed out too.

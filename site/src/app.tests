@@ -1,6 +1,6 @@
-import test_tabs { css }
+import test_tabs { becomes_true, css, wait }
 import ./player { choose_class, finish, hold, open_game }
-import ./screen { cue }
+import ./screen { cue, earned, headline }
 
 with test_tabs
 
@@ -31,4 +31,16 @@ test "every screen fits a phone, and the run buttons stay put as the cue changes
 test "clicking about at random breaks nothing" {
   set_time_limit(120s)
   open_game().run_random_steps(40)
+}
+
+test "the README's first photograph comes out as it says, for a quick player or a slow one" {
+  set_time_limit(120s)
+  tab = open_game()
+  choose_class(tab, "Infants")
+  tab.click("Take the photograph")
+  expect becomes_true(5s, () => cue(tab).starts_with("Now!"))
+  wait(each(0s, 0.5s))
+  hold(tab, "space", 3s)
+  expect becomes_true(30s, () => tab.is_visible(css(".print-view")))
+  expect headline(tab) == "Both twins present!" and earned(tab).size == 2
 }
